@@ -1,0 +1,31 @@
+# Notes
+
+## Open questions about the spec
+- **How many filled holes are enough?** The spec doesn't list it among the inputs. It's 80% of the
+  holes, rounded up, unless the adviser gives a number.
+- **What's believed about the jar before the test?** Here every sprouting rate is equally likely.
+  That's the same as adding one sprouted seed and one failed seed to the test.
+- **Does the later sowing survive as well as the first?** The spec has one chance of survival, so
+  both use it. Where a late sowing does worse, the odds of the plans that fill gaps are too high.
+- **Is the weather shared too?** The spec shares only seed quality, so each sprout survives or dies
+  by itself. A drought or a flood that takes the whole field isn't in the odds.
+- **When are the gaps counted?** After the first sowing's losses, and just once. A hole that's
+  filled by then stays filled.
+- **May a gap get more than three seeds?** Here it gets at most three, like a hole in the first
+  sowing.
+- **Should every split of the jar be tried?** Seed is only held back after one, two or three in
+  every hole, as the spec lists. A split in between can have slightly better odds.
+
+## Rules that must always hold
+1. No plan uses more seed than the jar holds, counting the later sowing, however many gaps there are.
+2. A hole with several seedlings counts as one filled hole.
+3. A perfect test is never taken as proof that every seed will sprout. No odds are shown as 100%.
+4. The odds are exact for one unknown seed quality, which every hole and both sowings share.
+5. No plan in the comparison shows better odds than the one that's recommended.
+
+## Other rules
+- A sowing is spread as evenly as it can be: no hole gets two seeds more than another.
+- If the jar runs out partway through one, two or three per hole, that plan spreads the whole jar
+  and holds nothing back.
+- At most three seeds for each hole are held back. Any more are spare, and stay in the jar.
+- The later sowing goes into the gaps even if enough holes are filled already.
