@@ -1,0 +1,72 @@
+// The ways to divide a jar of seed between the first sowing and the gaps. Everything here is
+// counted in whole seeds, and nothing depends on chance.
+
+pub const max_per_hole = 3
+
+pub type Holes = Size where it >= 1, "must be at least 1"
+
+// Some holes that each get the same number of seeds.
+pub data Group { holes: Size, seeds_each: Size }
+
+// Seeds that are spread over holes as evenly as they can be.
+pub data Sowing { holes: Size, seeds: Size } where seeds <= max_per_hole * holes
+
+// Returns the holes that get fewer seeds, and then those that get one more, which may be none.
+pub fn Sowing.groups(self) -> (Group, Group) {
+  claim result.0.holes + result.1.holes == @holes
+  claim result.0.holes * result.0.seeds_each + result.1.holes * result.1.seeds_each == @seeds
+  claim result.1.seeds_each == result.0.seeds_each + 1
+  claim result.0.seeds_each <= 3 and (result.1.seeds_each <= 3 or result.1.holes == 0)
+
+  (seeds_each, left_over) = if @holes == 0 { (0, 0) } else { (@seeds / @holes, @seeds % @holes) }
+  (
+    Group { holes: @holes - left_over, seeds_each },
+    Group { holes: left_over, seeds_each: seeds_each + 1 },
+  )
+}
+
+pub type Plan { pub readonly first: Sowing, pub readonly held_back: Size }
+  claim @first.holes >= 1
+  // Seed is held back only after every hole has had the same number.
+  claim @held_back == 0 or @first.seeds % @first.holes == 0
+
+// Returns the most seed that the plan can use, in both sowings together.
+pub fn Plan.seeds_needed(self) -> Int { @first.seeds + @held_back }
+
+// Returns the later sowing, once it's known how many holes the first one left empty.
+pub fn Plan.refill(self, gaps: Size) -> Sowing {
+  claim result.holes == gaps
+  claim result.seeds == min(@held_back, 3 * gaps)
+
+  Sowing { holes: gaps, seeds: min(@held_back, max_per_hole * gaps) }
+}
+
+// Lists the plans to compare, from the lightest first sowing to the heaviest. It's empty if the
+// jar is.
+pub fn candidates(jar: Size, holes: Holes) -> List<Plan> {
+  claim every plan in result { plan.first.holes == holes }
+  claim every plan in result { plan.first.seeds + plan.held_back <= jar }
+  claim result.is_empty() == (jar == 0)
+
+  var plans = List<Plan>()
+  for per_hole in 1..=max_per_hole {
+    first = Sowing { holes, seeds: min(per_hole * holes, jar) }
+    plans.push(Plan { first, held_back: 0 })
+    if first.seeds == jar { break }
+
+    plans.push(Plan { first, held_back: min(jar - first.seeds, max_per_hole * holes) })
+  }
+
+  if jar == 0 { [] } else { plans }
+}
+
+// Whatever comes up, the seeds that go into the ground were all in the jar.
+pub proof fn never_overdraws_the_jar(jar: Size, holes: Holes, gaps: Size) {
+  claim every plan in candidates(jar, holes) {
+    seeds_in(plan.first.groups()) + seeds_in(plan.refill(gaps).groups()) <= jar
+  }
+}
+
+spec fn seeds_in(groups: (Group, Group)) -> Int {
+  groups.0.holes * groups.0.seeds_each + groups.1.holes * groups.1.seeds_each
+}

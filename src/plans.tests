@@ -1,0 +1,34 @@
+// Returns the seeds that each plan sows first and holds back.
+fn splits(jar: Size, holes: Holes) -> List<(Int, Int)> {
+  candidates(jar, holes).map(plan => (Int(plan.first.seeds), Int(plan.held_back)))
+}
+
+test "a full jar allows one, two or three per hole, with or without a later sowing" {
+  expect splits(35, 10) == [(10, 0), (10, 25), (20, 0), (20, 15), (30, 0), (30, 5)]
+}
+
+test "no more is held back than the gaps could take" {
+  expect splits(1000, 10) == [(10, 0), (10, 30), (20, 0), (20, 30), (30, 0), (30, 30)]
+}
+
+test "a jar that runs out is spread over the field" {
+  expect splits(25, 10) == [(10, 0), (10, 15), (20, 0), (20, 5), (25, 0)]
+  expect splits(20, 10) == [(10, 0), (10, 10), (20, 0)]
+  expect splits(10, 10) == [(10, 0)]
+  expect splits(7, 10) == [(7, 0)]
+  expect splits(0, 10) == []
+}
+
+test "a sowing is spread evenly" {
+  expect Sowing { holes: 10, seeds: 23 }.groups()
+    == (Group { holes: 7, seeds_each: 2 }, Group { holes: 3, seeds_each: 3 })
+  expect Sowing { holes: 10, seeds: 4 }.groups()
+    == (Group { holes: 6, seeds_each: 0 }, Group { holes: 4, seeds_each: 1 })
+}
+
+test "the gaps share what was held back, up to three each" {
+  plan = candidates(25, 10)[1]
+  expect plan.refill(0) == Sowing { holes: 0, seeds: 0 }
+  expect plan.refill(4) == Sowing { holes: 4, seeds: 12 }
+  expect plan.refill(10) == Sowing { holes: 10, seeds: 15 }
+}
