@@ -1,0 +1,108 @@
+import ./helpers { is_close }
+import ./plans { Holes }
+import ./quality { SproutTest }
+
+fn quality_after(sprouted: Size, tested: Size) -> Quality {
+  Quality.after(SproutTest { sprouted, tested })
+}
+
+// The model sows one seed at a time, and follows each thing that can happen to it. It has no
+// sprouting rate. Every seed, on the cloth or in the field, is evidence about the next one, by
+// Laplace's rule of succession.
+data Season {
+  sprouted: Int,
+  seen: Int,
+  seedlings: List<Int>,  // in each hole
+  to_sow: List<Int>,     // the hole for each seed that's still to go in
+  held_back: Int,
+  seeds_used: Int = 0,
+}
+
+// Goes round the holes up to three times, putting one seed in each while the seeds last.
+fn deal(seeds: Int, holes: List<Int>) -> List<Int> {
+  copy (holes + holes + holes).first_items(seeds)
+}
+
+// Returns the chance of enough filled holes, the mean number filled, and the mean seed used.
+fn model(take now: Season, survival: F64, enough: Int) -> [F64; 3] {
+  if now.to_sow.is_empty() {
+    holes = List.filled_by(now.seedlings.size, hole => Int(hole))
+    now.to_sow = deal(now.held_back, holes.filter(hole => now.seedlings[hole] == 0))
+    now.held_back = 0
+  }
+
+  hole = now.to_sow.pop() else {
+    filled = now.seedlings.count(seedlings => seedlings > 0)
+    return [if filled >= enough { 1.0 } else { 0.0 }, F64(filled), F64(now.seeds_used)]
+  }
+
+  sprouts = F64(now.sprouted + 1) / F64(now.seen + 2)
+  fates = [(1.0 - sprouts, 0, 0), (sprouts * (1.0 - survival), 1, 0), (sprouts * survival, 1, 1)]
+  var total = [0.0; 3]
+  for (chance, sprouted, survived) in fates {
+    var next = Season { ..now, seen: now.seen + 1, seeds_used: now.seeds_used + 1 }
+    next.sprouted += sprouted
+    next.seedlings[hole] += survived
+    for index, value in model(next, survival, enough) { total[index] += chance * value }
+  }
+
+  total
+}
+
+fn expect_the_model(cloth: SproutTest, jar: Size, holes: Holes, survival: Chance, enough: Size) {
+  for plan in plans.candidates(jar, holes) {
+    start = Season {
+      sprouted: cloth.sprouted,
+      seen: cloth.tested,
+      seedlings: List.filled(holes, 0),
+      to_sow: deal(plan.first.seeds, List.filled_by(holes, hole => Int(hole))),
+      held_back: plan.held_back,
+    }
+
+    expected = model(start, survival, enough)
+    actual = forecast(plan, Quality.after(cloth), survival, enough)
+    expect is_close(actual.chance_of_enough, expected[0])
+    expect is_close(actual.mean_filled, expected[1])
+    expect is_close(actual.mean_seeds_used, expected[2])
+  }
+}
+
+test "every small field matches following each seed" {
+  holes = each(1..5)
+  cloth = SproutTest { sprouted: 14, tested: 20 }
+  expect_the_model(cloth, jar: each(1..9), holes, survival: 0.6, enough: each(1..holes + 1))
+}
+
+test "any test and any survival match following each seed" (cloth: SproutTest, survival: Chance) {
+  expect_the_model(cloth, jar: 7, holes: 3, survival, enough: 2)
+}
+
+// These came from expanding each plan's polynomial in exact fractions, outside this program.
+test "a field of 100 holes matches exact fractions" {
+  forecasts = plans.candidates(250, 100).map(plan => forecast(plan, quality_after(17, 20), 0.7, 80))
+  chances = [
+    0.00017357823805, 0.99538159412418, 0.66281691015621, 0.9938796829405, 0.89898655763436,
+  ]
+  seeds_used = [100.0, 225.93833031846, 200.0, 245.30190527171, 250.0]
+  expect forecasts.size == 5
+  for index, actual in forecasts {
+    expect is_close(actual.chance_of_enough, chances[index])
+    expect is_close(actual.mean_seeds_used, seeds_used[index])
+  }
+}
+
+test "three seedlings in one hole don't make up for an empty one" {
+  // One hole gets three seeds, and so does the other. Sure seed would give six seedlings.
+  three_each = plans.candidates(6, 2)[4]
+  sure = forecast(three_each, quality_after(1 << 50, 1 << 50), 1.0, 3)
+  expect is_close(sure.mean_filled, 2.0)
+  expect sure.chance_of_enough == 0.0
+}
+
+// If each hole had its own quality, the chance would be (21 / 22)^holes, which soon vanishes.
+test "after a perfect test, all the holes share the doubt" {
+  holes = each(1, 21, 100, 5000)
+  one_each = plans.candidates(holes, holes)[0]
+  actual = forecast(one_each, quality_after(20, 20), 1.0, holes)
+  expect is_close(actual.chance_of_enough, 21.0 / F64(21 + holes))
+}
