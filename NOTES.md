@@ -29,3 +29,8 @@
   and holds nothing back.
 - At most three seeds for each hole are held back. Any more are spare, and stay in the jar.
 - The later sowing goes into the gaps even if enough holes are filled already.
+- Odds are compared as they're shown, to a tenth of a percent. Of plans with equal odds, the one
+  that uses the least seed on average wins, and then the one that's listed first.
+- If every plan's odds round to nothing, the one that fills the most holes on average wins.
+- Odds are shown as 0% only if enough can't happen: there are fewer seeds than that, or no sprout
+  survives. Otherwise they run from "under 0.1%" to "over 99.9%".

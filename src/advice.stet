@@ -1,0 +1,91 @@
+// Compares the plans for a household, and chooses one.
+import ./binomial { Chance }
+import ./forecast
+import ./percent { Percent }
+import ./plans { Holes, Plan }
+import ./quality { Quality, SproutTest }
+
+// What the adviser enters.
+pub data Situation { cloth: SproutTest, jar: Size, holes: Holes, survival: Chance, enough: Holes }
+  where enough <= holes
+
+// A plan's forecast, rounded as it's shown, so that the choice can be checked against the table.
+// The averages are counted in tenths of a hole or a seed.
+pub data Outlook { plan: Plan, odds: Percent, filled_tenths: Int, used_tenths: Int }
+
+// Returns 80% of the holes, rounded up.
+pub fn default_enough(holes: Holes) -> Holes {
+  claim 5 * (result - 1) < 4 * holes <= 5 * result
+  claim result <= holes
+
+  holes - holes / 5
+}
+
+pub fn compare(situation: Situation) -> List<Outlook> {
+  claim every row in result { row.plan.first.seeds + row.plan.held_back <= situation.jar }
+  claim result.is_empty() == (situation.jar == 0)
+
+  plans.candidates(situation.jar, situation.holes).map(plan => outlook(situation, plan))
+}
+
+fn outlook(situation: Situation, plan: Plan) -> Outlook {
+  claim result.plan == plan
+
+  quality = Quality.after(situation.cloth)
+  expected = forecast.forecast(plan, quality, situation.survival, situation.enough)
+  is_possible = situation.survival > 0.0 and plan.seeds_needed() >= situation.enough
+  Outlook {
+    plan,
+    odds: if is_possible { Percent.of_chance(expected.chance_of_enough) } else { :impossible },
+    filled_tenths: to_tenths(expected.mean_filled),
+    used_tenths: to_tenths(expected.mean_seeds_used),
+  }
+}
+
+fn to_tenths(mean: F64) -> Int {
+  (mean * 10.0).round().to_int() else panic("a mean is no more than the seeds in the jar")
+}
+
+// Odds that round to nothing can't tell plans apart.
+pub fn Outlook.is_out_of_reach(self) -> Bool {
+  claim result == (@odds is :impossible | :about(0))
+
+  @odds.rank() <= 0
+}
+
+// Returns the position of the plan to recommend.
+pub fn choose(rows: [Outlook]) -> Size {
+  require not rows.is_empty()
+  claim result < rows.size
+  claim every row in rows { row.odds.rank() <= rows[result].odds.rank() }
+
+  // No seed is spent on odds that are no better.
+  claim every row in rows {
+    if row.odds == rows[result].odds and not row.is_out_of_reach() {
+      rows[result].used_tenths <= row.used_tenths
+    }
+  }
+
+  // If enough is out of reach, the household still gets as many holes as it can.
+  claim every row in rows {
+    if row.odds == rows[result].odds and row.is_out_of_reach() {
+      rows[result].filled_tenths >= row.filled_tenths
+    }
+  }
+
+  var best = 0
+  for index, row in rows {
+    if row.beats(rows[best]) { best = index }
+  }
+
+  best
+}
+
+fn Outlook.beats(self, other: Outlook) -> Bool {
+  if @odds != other.odds { return @odds.rank() > other.odds.rank() }
+  if @is_out_of_reach() and @filled_tenths != other.filled_tenths {
+    return @filled_tenths > other.filled_tenths
+  }
+
+  @used_tenths < other.used_tenths
+}

@@ -1,0 +1,60 @@
+fn situation(sprouted: Size, jar: Size, survival: Chance, enough: Holes = 80) -> Situation {
+  Situation { cloth: SproutTest { sprouted, tested: 20 }, jar, holes: 100, survival, enough }
+}
+
+// Returns the seeds that the chosen plan sows first and holds back.
+fn chosen(case: Situation) -> (Int, Int) {
+  rows = compare(case)
+  plan = rows[choose(rows)].plan
+  (plan.first.seeds, plan.held_back)
+}
+
+test default_enough {
+  1   => 1
+  4   => 4
+  5   => 4
+  99  => 80
+  100 => 80
+}
+
+test "scarce seed is held back for the gaps" {
+  expect chosen(situation(sprouted: 17, jar: 180, survival: 0.8)) == (100, 80)
+}
+
+test "poor seed is sown thickly when there's plenty" {
+  expect chosen(situation(sprouted: 6, jar: 1000, survival: 0.7)) == (300, 300)
+}
+
+test "good seed isn't spent on odds that are no better" {
+  expect chosen(situation(sprouted: 20, jar: 1000, survival: 0.95)) == (100, 300)
+  expect chosen(situation(sprouted: 20, jar: 1000, survival: 0.95, enough: 10)) == (100, 0)
+}
+
+test "when enough is out of reach, the plan fills the most holes" {
+  case = situation(sprouted: 2, jar: 1000, survival: 0.2)
+  expect compare(case).all(row => row.odds == :about(0))
+  expect chosen(case) == (300, 300)
+}
+
+test "only too few seeds or no survival make enough impossible" {
+  expect compare(situation(sprouted: 20, jar: 79, survival: 1.0))[0].odds == :impossible
+  expect compare(situation(sprouted: 20, jar: 500, survival: 0.0))[0].odds == :impossible
+  expect compare(situation(sprouted: 0, jar: 80, survival: 0.01))[0].odds == :about(0)
+}
+
+type Sprouted = Int where 0 <= it <= 19
+
+test "a better test or a fuller jar never worsens the best odds" (
+  sprouted: Sprouted,
+  jar: u8,
+  survival: Chance,
+) {
+  before = best_odds(situation(sprouted, Int(jar) + 80, survival))
+  expect best_odds(situation(sprouted + 1, Int(jar) + 80, survival)) >= before
+  expect best_odds(situation(sprouted, Int(jar) + 81, survival)) >= before
+}
+
+fn best_odds(case: Situation) -> Int {
+  rows = compare(case)
+  rows[choose(rows)].odds.rank()
+}

@@ -1,0 +1,34 @@
+// Chances as people read them.
+
+pub type Tenths = Int where 0 <= it <= 1000
+
+// A chance to the nearest tenth of a percent. There's no case for a certainty, since no test can
+// give one.
+pub type Percent = impossible | about(Tenths)
+
+// Rounds a chance that's above 0 and below 1, even if a float can't tell it from either.
+pub fn Percent.of_chance(chance: F64) -> Percent {
+  claim result is :about(_)
+
+  :about((chance * 1000.0).round().to_int(0, 1000) else panic("a chance is between 0 and 1"))
+}
+
+// Returns a number that's higher for a better chance.
+pub fn Percent.rank(self) -> Int {
+  match self {
+    :impossible => -1
+    :about(tenths) => tenths
+  }
+}
+
+pub fn Percent.text(self) -> Text {
+  claim not result.starts_with("100")
+  claim (result == "0%") == (self is :impossible)
+
+  match self {
+    :impossible => "0%"
+    :about(0) => "under 0.1%"
+    :about(1000) => "over 99.9%"
+    :about(tenths) => "{tenths / 10}.{tenths % 10}%"
+  }
+}

@@ -1,0 +1,11 @@
+fn rounded(chance: F64) -> Text { Percent.of_chance(chance).text() }
+
+test rounded {
+  0.0     => "under 0.1%"
+  0.00049 => "under 0.1%"
+  0.00051 => "0.1%"
+  0.5     => "50.0%"
+  0.99949 => "99.9%"
+  0.99951 => "over 99.9%"
+  1.0     => "over 99.9%"
+}
