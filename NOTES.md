@@ -34,3 +34,5 @@
 - If every plan's odds round to nothing, the one that fills the most holes on average wins.
 - Odds are shown as 0% only if enough can't happen: there are fewer seeds than that, or no sprout
   survives. Otherwise they run from "under 0.1%" to "over 99.9%".
+- `--survival` is a percentage with its sign, or a fraction from 0 to 1. A bare 70 is refused.
+- With an empty jar, or a survival of 0, the report says so and gives no plan.

@@ -3,7 +3,7 @@
 
 pub const max_per_hole = 3
 
-pub type Holes = Size where it >= 1, "must be at least 1"
+pub type Holes = Int where 1 <= it <= 1 << 56  // This is any Size but 0.
 
 // Some holes that each get the same number of seeds.
 pub data Group { holes: Size, seeds_each: Size }

@@ -1,7 +1,7 @@
 // What a sprouting test says about the jar's sprouting rate.
 import ./binomial { Chance, Tries }
 
-pub type Tested = Size where it >= 1, "must be at least 1"
+pub type Tested = Int where 1 <= it <= 1 << 56  // This is any Size but 0.
 
 pub data SproutTest { sprouted: Size, tested: Tested } where sprouted <= tested
 

@@ -1,0 +1,73 @@
+// Words the advice, for an adviser to read out or hand over.
+import unicode
+import ./advice { Outlook, Situation }
+import ./percent { Percent }
+import ./plans { Plan }
+import ./quality { Quality, SproutTest }
+
+pub fn report(situation: Situation) -> Text {
+  [test_summary(situation.cloth), field_summary(situation), advice_for(situation)].join("\n\n")
+}
+
+fn test_summary(cloth: SproutTest) -> Text {
+  quality = Quality.after(cloth)
+  mean = Percent.of_chance(quality.mean()).text()
+  low = Percent.of_chance(quality.quantile(0.05)).text()
+  high = Percent.of_chance(quality.quantile(0.95)).text()
+  """
+    Test: {cloth.sprouted.with_commas()} of {cloth.tested.with_noun("seed")} sprouted.
+    The chance that a seed from the jar sprouts is {mean}.
+    Nine times in ten, the jar's true rate is between {low} and {high}.
+    """
+}
+
+fn field_summary(situation: Situation) -> Text {
+  survival = (situation.survival.abs() * 100.0).to_fixed(10).without_trailing_zeros()
+  """
+    Field: {situation.holes.with_noun("hole")}, where {survival}% of sprouts survive.
+    Jar: {situation.jar.with_noun("seed")}.
+    Enough: {situation.enough.with_noun("filled hole")}.
+    """
+}
+
+fn advice_for(situation: Situation) -> Text {
+  if situation.jar == 0 { return "The jar is empty, so there's nothing to sow." }
+  if situation.survival == 0.0 {
+    return "No sprout would survive, so keep the seed in the jar."
+  }
+
+  rows = advice.compare(situation)
+  comparison(rows, advice.choose(rows))
+}
+
+fn comparison(rows: [Outlook], chosen: Size) -> Text {
+  var cells: List<List<Text>> = [
+    ["", "", "Sown", "Held", "Odds of", "Average", "Average"],
+    ["", "Seeds in each hole", "first", "back", "enough", "holes filled", "seed used"],
+  ]
+
+  for index, row in rows {
+    cells.push([
+      if index == chosen { ">" } else { "" },
+      plan_name(row.plan),
+      row.plan.first.seeds.with_commas(),
+      row.plan.held_back.with_commas(),
+      row.odds.text(),
+      with_one_decimal(row.filled_tenths),
+      with_one_decimal(row.used_tenths),
+    ])
+  }
+
+  unicode.format_table(cells, [:left, :left, :right, :right, :right, :right, :right]).trim_end()
+}
+
+fn plan_name(plan: Plan) -> Text {
+  (lighter, heavier) = plan.first.groups()
+  if heavier.holes > 0 {
+    return "{heavier.seeds_each} in some, {lighter.seeds_each} in the rest"
+  }
+
+  if plan.held_back > 0 { "{lighter.seeds_each}, then fill gaps" } else { "{lighter.seeds_each}" }
+}
+
+fn with_one_decimal(tenths: Int) -> Text { "{(tenths / 10).with_commas()}.{tenths % 10}" }
