@@ -25,6 +25,16 @@ const usual_report = """
      2                           200     0       66.3%          81.4      200.0
      2, then fill gaps           200    50       99.4%          96.9      245.3
      3 in some, 2 in the rest    250     0       89.9%          86.6      250.0
+
+  Plan
+  - Sow 1 seed per hole in 100 holes.
+  - Hold back 150 seeds for the gaps.
+  - Once the seedlings are established, count the holes that have none, and sow those:
+      1 to 50 gaps    3 seeds in each
+      51 to 75 gaps   2 seeds in each, then a third while the seed lasts
+      76 to 100 gaps  1 seed in each, then a second while the seed lasts
+
+  Odds of at least 80 filled holes: 99.5%.
   """
 
 test "prints the whole report" with scenarios {
@@ -40,6 +50,15 @@ test "a perfect test leaves room for doubt" with scenarios {
     printed = run_command("--sprouted 20 --seeds 21 --holes 21 --enough 21 --survival 100%").stdout
     expect printed.contains("a seed from the jar sprouts is 95.5%.")
     expect printed.contains("  50.0%  ")
+  })
+}
+
+test "says so when enough is out of reach" with scenarios {
+  with_tool(() => {
+    expect run_command("--sprouted 17 --seeds 79 --holes 100 --survival 70%").stdout
+      .ends_with("80 filled holes: 0%. The jar has fewer seeds than that.\n")
+    expect run_command("{field} --survival 10%").stdout
+      .contains("80 filled holes: under 0.1%.\nNo plan here is likely to reach that")
   })
 }
 

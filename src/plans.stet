@@ -41,6 +41,38 @@ pub fn Plan.refill(self, gaps: Size) -> Sowing {
   Sowing { holes: gaps, seeds: min(@held_back, max_per_hole * gaps) }
 }
 
+// With a number of gaps in this range, each gap gets `seeds_each`. Unless that's already three,
+// what remains adds one more seed to as many gaps as it can.
+pub data Band { fewest_gaps: Int, most_gaps: Int, seeds_each: Int }
+
+// Restates `refill` as a short list to follow in the field.
+pub fn Plan.bands(self) -> List<Band> {
+  claim every band in result {
+    every gaps in band.fewest_gaps..=band.most_gaps {
+      band.seeds_each * gaps <= @held_back
+        and (band.seeds_each == 3 or (band.seeds_each + 1) * gaps > @held_back)
+    }
+  }
+
+  claim every gaps in 1..=@first.holes {
+    result.any(band => band.fewest_gaps <= gaps <= band.most_gaps)
+  }
+
+  var bands = List<Band>(), fewest_gaps = 1
+  for seeds_each in reverse 0..=max_per_hole {
+    most_gaps = if seeds_each == 0 {
+      @first.holes
+    } else {
+      min(@held_back / seeds_each, @first.holes)
+    }
+
+    if fewest_gaps <= most_gaps { bands.push(Band { fewest_gaps, most_gaps, seeds_each }) }
+    fewest_gaps = most_gaps + 1
+  }
+
+  bands
+}
+
 // Lists the plans to compare, from the lightest first sowing to the heaviest. It's empty if the
 // jar is.
 pub fn candidates(jar: Size, holes: Holes) -> List<Plan> {

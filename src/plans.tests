@@ -32,3 +32,13 @@ test "the gaps share what was held back, up to three each" {
   expect plan.refill(4) == Sowing { holes: 4, seeds: 12 }
   expect plan.refill(10) == Sowing { holes: 10, seeds: 15 }
 }
+
+test "exactly one band has each number of gaps, and it agrees with the later sowing" {
+  holes = each(1..9)
+  for plan in candidates(each(1..50), holes) {
+    for gaps in 1..=holes {
+      matching = plan.bands().filter(band => band.fewest_gaps <= gaps <= band.most_gaps)
+      expect matching.map(band => band.seeds_each) == [plan.refill(gaps).groups().0.seeds_each]
+    }
+  }
+}

@@ -1,6 +1,7 @@
 // Words the advice, for an adviser to read out or hand over.
 import unicode
 import ./advice { Outlook, Situation }
+import ./instructions
 import ./percent { Percent }
 import ./plans { Plan }
 import ./quality { Quality, SproutTest }
@@ -37,7 +38,19 @@ fn advice_for(situation: Situation) -> Text {
   }
 
   rows = advice.compare(situation)
-  comparison(rows, advice.choose(rows))
+  chosen = advice.choose(rows)
+  steps = instructions.steps(rows[chosen].plan, situation.jar)
+  [comparison(rows, chosen), steps, verdict(rows[chosen], situation.enough)].join("\n\n")
+}
+
+fn verdict(row: Outlook, enough: Int) -> Text {
+  odds = "Odds of at least {enough.with_noun("filled hole")}: {row.odds.text()}."
+  if row.odds is :impossible { return "{odds} The jar has fewer seeds than that." }
+  if row.is_out_of_reach() {
+    return "{odds}\nNo plan here is likely to reach that, so this is the one that fills the most holes."
+  }
+
+  odds
 }
 
 fn comparison(rows: [Outlook], chosen: Size) -> Text {

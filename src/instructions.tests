@@ -1,0 +1,29 @@
+// Returns the steps for the last plan that a jar allows in ten holes.
+fn heaviest(jar: Size) -> Text {
+  plan = plans.candidates(jar, 10).last() else panic("the jar isn't empty")
+  steps(plan, jar)
+}
+
+test "a jar that runs out is split between two kinds of hole" {
+  expect heaviest(23)
+    == "Plan\n- Sow 3 seeds per hole in 3 holes.\n- Sow 2 seeds per hole in 7 holes."
+  expect heaviest(9) == "Plan\n- Sow 1 seed per hole in 9 holes.\n- Leave 1 hole unsown."
+}
+
+test "a small reserve has a line for each depth of sowing" {
+  expect heaviest(36) == """
+    Plan
+    - Sow 3 seeds per hole in 10 holes.
+    - Hold back 6 seeds for the gaps.
+    - Once the seedlings are established, count the holes that have none, and sow those:
+        1 to 2 gaps   3 seeds in each
+        3 gaps        2 seeds in each, then a third while the seed lasts
+        4 to 6 gaps   1 seed in each, then a second while the seed lasts
+        7 to 10 gaps  1 seed in each while the seed lasts
+    """
+}
+
+test "seed that no gap could take is spare" {
+  expect heaviest(100)
+    .ends_with("1 to 10 gaps  3 seeds in each\n- That leaves at least 40 seeds to spare.")
+}
