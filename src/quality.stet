@@ -21,10 +21,14 @@ pub fn Quality.after(cloth: SproutTest) -> Quality {
 // Returns the chance that the next seed from the jar sprouts.
 pub fn Quality.mean(self) -> F64 { F64(@sprouting) / F64(@sprouting + @failing) }
 
-// Returns the rate that the jar's true rate is below, with the given chance.
+// Returns the rate that the jar's true rate is below, with the given chance, to six decimal places.
 pub fn Quality.quantile(self, chance: Chance) -> F64 {
-  var low = 0.0, high = 1.0
-  for _ in 0..20 {  // This is enough for six decimal places.
+  // Chebyshev's inequality gives the first bounds. After a huge test they're close enough already,
+  // which spares a sum over billions of outcomes.
+  variance = @mean() * (1.0 - @mean()) / F64(@sprouting + @failing + 1)
+  reach = (variance / min(chance, 1.0 - chance)).sqrt()
+  var low = max(@mean() - reach, 0.0), high = min(@mean() + reach, 1.0)
+  while high - low > 1e-6 {
     middle = (low + high) / 2.0
     if @chance_below(middle) < chance { low = middle } else { high = middle }
   }

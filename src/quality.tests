@@ -20,3 +20,8 @@ test "swapping sprouted and failed seeds mirrors the range" {
   high = quality(20 - sprouted, 20).quantile(0.95)
   expect (low + high - 1.0).abs() < 2e-6
 }
+
+test "the largest test leaves almost no doubt about the rate" {
+  huge = quality(each(0, 1 << 55, 1 << 56), 1 << 56)
+  expect (huge.quantile(each(0.05, 0.95)) - huge.mean()).abs() < 1e-6
+}
