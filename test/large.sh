@@ -1,0 +1,20 @@
+#!/bin/sh
+# Runs the built program, $PROGRAM, on a field of 100,000 holes and on the largest counts it takes.
+set -eu
+
+expect_line() {
+  grep -qE -- "$1" out || { echo "expected '$1', but got: $(cat out)"; exit 1; }
+}
+
+# After one seed of one has sprouted, the chance of k sprouts from n seeds is in proportion to
+# k + 1. So the chance of at least 80% is almost exactly 1 - 0.8^2.
+"$PROGRAM" --sprouted 1 --tested 1 --seeds 350000 --holes 100000 --survival 100% > out
+expect_line '^   1 +100,000 +0 +36\.0% +66,666\.7 +100,000\.0$'
+expect_line '3, then fill gaps +300,000 +50,000 '
+
+largest=72057594037927936
+"$PROGRAM" --sprouted $largest --tested $largest --seeds $largest --holes 100 --survival 1 > out
+expect_line '^Odds of at least 80 filled holes: over 99\.9%\.$'
+
+"$PROGRAM" --sprouted 20 --seeds 21 --holes $largest --enough 21 --survival 1 > out
+expect_line '^Odds of at least 21 filled holes: 50\.0%\.$'
