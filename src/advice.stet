@@ -57,7 +57,11 @@ pub fn Outlook.is_out_of_reach(self) -> Bool {
 pub fn choose(rows: [Outlook]) -> Size {
   require not rows.is_empty()
   claim result < rows.size
-  claim every row in rows { row.odds.rank() <= rows[result].odds.rank() }
+
+  // No plan shows better odds.
+  claim every row in rows {
+    if row.odds is :about(theirs) { rows[result].odds is :about(ours) and ours >= theirs }
+  }
 
   // No seed is spent on odds that are no better.
   claim every row in rows {
