@@ -68,11 +68,11 @@ Proved for every input:
 - No plan in the comparison has better rounded odds than the chosen one. Of those with equal odds,
   it uses the least seed on average, or fills the most holes if the odds round to nothing.
 - Any test is counted with one more failed seed and one more sprouted seed, so a perfect one isn't
-  taken as proof. No chance is ever worded as 100%.
+  taken as proof. No odds are ever worded as 100%.
 
 Only tested:
 - The odds and averages themselves, including that a hole with several seedlings counts once and
-  that all holes share one seed quality. They're compared, to 11 decimal places, with a model that
+  that all holes share one seed quality. They're compared, to about 11 digits, with a model that
   follows each seed in small fields, with exact fractions for 100 holes, and with a closed formula
   for 5,000.
 - That every plan that the jar allows is compared, the reading of the options, and the wording of
