@@ -77,12 +77,24 @@ pub fn choose(rows: [Outlook]) -> Size {
     }
   }
 
+  // Where the odds and the holes can't tell plans apart, the least seed wins, and then the first.
+  claim every index, row in rows {
+    if is_as_good_for_the_field(row, rows[result]) {
+      rows[result].used_tenths < row.used_tenths
+        or (rows[result].used_tenths == row.used_tenths and result <= index)
+    }
+  }
+
   var best = 0
   for index, row in rows {
     if row.beats(rows[best]) { best = index }
   }
 
   best
+}
+
+spec fn is_as_good_for_the_field(row: Outlook, other: Outlook) -> Bool {
+  row.odds == other.odds and (row.filled_tenths == other.filled_tenths or not row.is_out_of_reach())
 }
 
 fn Outlook.beats(self, other: Outlook) -> Bool {

@@ -36,6 +36,13 @@ test "when enough is out of reach, the plan fills the most holes" {
   expect chosen(case) == (300, 300)
 }
 
+test "a full tie goes to the plan that's listed first" {
+  case = situation(sprouted: 10, jar: 101, survival: 0.5)
+  rows = compare(case)
+  expect Outlook { ..rows[1], plan: rows[2].plan } == rows[2]
+  expect chosen(case) == (100, 1)
+}
+
 test "only too few seeds or no survival make enough impossible" {
   expect compare(situation(sprouted: 20, jar: 79, survival: 1.0))[0].odds == :impossible
   expect compare(situation(sprouted: 20, jar: 500, survival: 0.0))[0].odds == :impossible
