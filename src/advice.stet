@@ -24,6 +24,13 @@ pub fn default_enough(holes: Holes) -> Holes {
 pub fn compare(situation: Situation) -> List<Outlook> {
   claim every row in result { row.plan.first.seeds + row.plan.held_back <= situation.jar }
   claim result.is_empty() == (situation.jar == 0)
+  claim result.map(row => row.plan) == plans.candidates(situation.jar, situation.holes)
+  claim every row in result { row.plan.first.holes == situation.holes }
+
+  // A household is told that it has no chance only if that's so.
+  claim every row in result {
+    (row.odds is :impossible) == (situation.jar < situation.enough or situation.survival == 0.0)
+  }
 
   plans.candidates(situation.jar, situation.holes).map(plan => outlook(situation, plan))
 }

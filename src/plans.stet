@@ -80,6 +80,26 @@ pub fn candidates(jar: Size, holes: Holes) -> List<Plan> {
   claim every plan in result { plan.first.seeds + plan.held_back <= jar }
   claim result.is_empty() == (jar == 0)
 
+  // One, two and three per hole are all compared, as far as the jar goes. So is filling the gaps
+  // after each, if any seed is left.
+  claim every per_hole in 1..=3 {
+    if jar > 0 {
+      offers(result, sown: min(per_hole * holes, jar), held_back: 0)
+    }
+  }
+
+  claim every per_hole in 1..=3 {
+    if jar > per_hole * holes {
+      offers(result, sown: per_hole * holes, held_back: min(jar - per_hole * holes, 3 * holes))
+    }
+  }
+
+  // No hole is left unsown while there's seed for it.
+  claim every plan in result { plan.first.seeds >= min(holes, jar) }
+
+  // The order settles ties, and no plan is listed twice.
+  claim every index in 1..result.size { is_lighter(result[index - 1], result[index]) }
+
   var plans = List<Plan>()
   for per_hole in 1..=max_per_hole {
     first = Sowing { holes, seeds: min(per_hole * holes, jar) }
@@ -90,6 +110,15 @@ pub fn candidates(jar: Size, holes: Holes) -> List<Plan> {
   }
 
   if jar == 0 { [] } else { plans }
+}
+
+spec fn offers(plans: [Plan], sown: Int, held_back: Int) -> Bool {
+  any plan in plans { plan.first.seeds == sown and plan.held_back == held_back }
+}
+
+spec fn is_lighter(plan: Plan, other: Plan) -> Bool {
+  plan.first.seeds < other.first.seeds
+    or (plan.first.seeds == other.first.seeds and plan.held_back < other.held_back)
 }
 
 // Whatever comes up, the seeds that go into the ground were all in the jar.
