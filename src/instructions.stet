@@ -2,34 +2,81 @@
 import unicode
 import ./plans { Band, Group, Plan }
 
-pub fn steps(plan: Plan, jar: Size) -> Text {
+// Each step says what becomes of some of the jar's seed.
+type Step = sow(Group) | fill_gaps(held_back: Int, bands: List<Band>) | spare(Int)
+
+pub fn text(plan: Plan, jar: Size) -> Text {
   proved require plan.first.seeds + plan.held_back <= jar
 
-  var lines: List<Text> = ["Plan"]
+  // Each step is printed once, and nothing else is.
+  claim result == "Plan\n" + steps(plan, jar).map(step => step.text()).join("\n")
+
+  lines = steps(plan, jar).map(step => step.text())
+  "Plan\n" + lines.join("\n")
+}
+
+fn steps(plan: Plan, jar: Size) -> List<Step> {
+  proved require plan.first.seeds + plan.held_back <= jar
+
+  // Every seed in the jar is in just one step, and so is every hole in the field.
+  claim result.sum(step => seeds_in(step)) == jar
+  claim result.sum(step => holes_in(step)) == plan.first.holes
+
+  // They're the steps of this plan, and none is about nothing.
+  claim every step in result {
+    match step {
+      :sow(group) =>
+        group.holes > 0 and (group == plan.first.groups().0 or group == plan.first.groups().1)
+      :fill_gaps(held_back, bands) => 0 < held_back == plan.held_back and bands == plan.bands()
+      :spare(seeds) => 0 < seeds == jar - plan.first.seeds - plan.held_back
+    }
+  }
+
+  claim result.count(step => step is :fill_gaps(_, _)) == if plan.held_back > 0 { 1 } else { 0 }
+
+  var steps = List<Step>()
   (lighter, heavier) = plan.first.groups()
-  if heavier.holes > 0 { lines.push(sowing_step(heavier)) }
-  lines.push(sowing_step(lighter))
-  if plan.held_back > 0 {
-    lines.push("- Hold back {plan.held_back.with_noun("seed")} for the gaps.")
-    lines.push(
-      "- Once the seedlings are established, count the holes that have none, and sow those:"
-    )
-    rows: List<List<Text>> = plan.bands().map(band => [gap_range(band), refill_step(band)])
-    for line in unicode.format_table(rows, []).lines() { lines.push("    {line}") }
-  }
-
+  if heavier.holes > 0 { steps.push(:sow(heavier)) }
+  steps.push(:sow(lighter))
+  if plan.held_back > 0 { steps.push(:fill_gaps(plan.held_back, plan.bands())) }
   spare = jar - plan.seeds_needed()
-  if spare > 0 {
-    lines.push("- That leaves at least {spare.with_noun("seed")} to spare.")
-  }
+  if spare > 0 { steps.push(:spare(spare)) }
+  steps
+}
 
-  lines.join("\n")
+spec fn seeds_in(step: Step) -> Int {
+  match step {
+    :sow(group) => group.holes * group.seeds_each
+    :fill_gaps(seeds, _) | :spare(seeds) => seeds
+  }
+}
+
+spec fn holes_in(step: Step) -> Int {
+  if step is :sow(group) { group.holes } else { 0 }
+}
+
+fn Step.text(self) -> Text {
+  match self {
+    :sow(group) => sowing_step(group)
+    :fill_gaps(held_back, bands) => gap_steps(held_back, bands)
+    :spare(seeds) => "- That leaves at least {seeds.with_noun("seed")} to spare."
+  }
 }
 
 fn sowing_step(group: Group) -> Text {
   holes = group.holes.with_noun("hole")
   if group.seeds_each == 0 { return "- Leave {holes} unsown." }
   "- Sow {group.seeds_each.with_noun("seed")} per hole in {holes}."
+}
+
+fn gap_steps(held_back: Int, bands: [Band]) -> Text {
+  rows: List<List<Text>> = bands.map(band => [gap_range(band), refill_step(band)])
+  list = unicode.format_table(rows, []).lines().map(line => "    {line}").join("\n")
+  """
+    - Hold back {held_back.with_noun("seed")} for the gaps.
+    - Once the seedlings are established, count the holes that have none, and sow those:
+    {list}
+    """
 }
 
 fn gap_range(band: Band) -> Text {

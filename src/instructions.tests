@@ -1,7 +1,7 @@
 // Returns the steps for the last plan that a jar allows in ten holes.
 fn heaviest(jar: Size) -> Text {
   plan = plans.candidates(jar, 10).last() else panic("the jar isn't empty")
-  steps(plan, jar)
+  text(plan, jar)
 }
 
 test "a jar that runs out is split between two kinds of hole" {
@@ -26,4 +26,9 @@ test "a small reserve has a line for each depth of sowing" {
 test "seed that no gap could take is spare" {
   expect heaviest(100)
     .ends_with("1 to 10 gaps  3 seeds in each\n- That leaves at least 40 seeds to spare.")
+}
+
+test "a single spare seed is mentioned" {
+  expect heaviest(60).ends_with("1 to 10 gaps  3 seeds in each")
+  expect heaviest(61).ends_with("3 seeds in each\n- That leaves at least 1 seed to spare.")
 }

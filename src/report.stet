@@ -39,7 +39,7 @@ fn advice_for(situation: Situation) -> Text {
 
   rows = advice.compare(situation)
   chosen = advice.choose(rows)
-  steps = instructions.steps(rows[chosen].plan, situation.jar)
+  steps = instructions.text(rows[chosen].plan, situation.jar)
   [comparison(rows, chosen), steps, verdict(rows[chosen], situation.enough)].join("\n\n")
 }
 
