@@ -56,6 +56,18 @@ spec fn holes_in(step: Step) -> Int {
 }
 
 fn Step.text(self) -> Text {
+  // The household reads the numbers that were added up.
+  claim match self {
+    :sow(group) => if group.seeds_each == 0 {
+      result.starts_with("- Leave {group.holes.with_noun("hole")} unsown")
+    } else {
+      result.starts_with("- Sow {group.seeds_each.with_noun("seed")} per hole")
+        and result.ends_with(" in {group.holes.with_noun("hole")}.")
+    }
+    :fill_gaps(held_back, _) => result.starts_with("- Hold back {held_back.with_noun("seed")} ")
+    :spare(seeds) => result.ends_with(" {seeds.with_noun("seed")} to spare.")
+  }
+
   match self {
     :sow(group) => sowing_step(group)
     :fill_gaps(held_back, bands) => gap_steps(held_back, bands)
@@ -80,6 +92,9 @@ fn gap_steps(held_back: Int, bands: [Band]) -> Text {
 }
 
 fn gap_range(band: Band) -> Text {
+  claim result.starts_with("{band.fewest_gaps.with_commas()} ")
+  claim result.ends_with(band.most_gaps.with_noun("gap"))
+
   most = band.most_gaps.with_noun("gap")
   if band.fewest_gaps == band.most_gaps {
     most
@@ -89,6 +104,15 @@ fn gap_range(band: Band) -> Text {
 }
 
 fn refill_step(band: Band) -> Text {
+  // The only seeds that are asked for outright are those that the band has for every gap.
+  claim if band.seeds_each == 0 {
+    result == "1 seed in each while the seed lasts"
+  } else {
+    result.starts_with("{band.seeds_each.with_noun("seed")} in each")
+  }
+
+  claim result.ends_with(if band.seeds_each < 3 { " while the seed lasts" } else { " in each" })
+
   match band.seeds_each {
     0 => "1 seed in each while the seed lasts"
     1 => "1 seed in each, then a second while the seed lasts"

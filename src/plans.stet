@@ -43,7 +43,9 @@ pub fn Plan.refill(self, gaps: Size) -> Sowing {
 
 // With a number of gaps in this range, each gap gets `seeds_each`. Unless that's already three,
 // what remains adds one more seed to as many gaps as it can.
-pub data Band { fewest_gaps: Int, most_gaps: Int, seeds_each: Int }
+pub data Band { fewest_gaps: Int, most_gaps: Int, seeds_each: SeedsEach }
+
+pub type SeedsEach = Int where 0 <= it <= max_per_hole
 
 // Restates `refill` as a short list to follow in the field.
 pub fn Plan.bands(self) -> List<Band> {
@@ -57,6 +59,10 @@ pub fn Plan.bands(self) -> List<Band> {
   claim every gaps in 1..=@first.holes {
     result.any(band => band.fewest_gaps <= gaps <= band.most_gaps)
   }
+
+  // No number of gaps is on two lines, and no line is for more gaps than there are holes.
+  claim every band in result { 1 <= band.fewest_gaps <= band.most_gaps <= @first.holes }
+  claim every index in 1..result.size { result[index - 1].most_gaps < result[index].fewest_gaps }
 
   var bands = List<Band>(), fewest_gaps = 1
   for seeds_each in reverse 0..=max_per_hole {
