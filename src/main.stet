@@ -1,4 +1,5 @@
 import cli
+import io
 import ./advice { Situation }
 import ./binomial { Chance }
 import ./plans { Holes }
@@ -42,6 +43,13 @@ Survival is FromText {
 
 fn Options.situation(self) -> Situation {
   claim result.jar == @seeds and result.holes == @holes
+  claim result.cloth.sprouted == @sprouted and result.cloth.tested == @tested
+  claim result.survival == @survival.chance
+  claim if @enough is some(enough) {
+    result.enough == enough
+  } else {
+    5 * (result.enough - 1) < 4 * @holes <= 5 * result.enough
+  }
 
   Situation {
     cloth: SproutTest { sprouted: @sprouted, tested: @tested },
@@ -53,6 +61,13 @@ fn Options.situation(self) -> Situation {
 }
 
 fn main() -> u8 {
+  // Unless the options are refused, it prints the report for the numbers that were entered.
+  claim if cli.read never failed {
+    any cli.read<Options>(_, _, _, _, _) returned entered {
+      result == 0 and io.printed() == report.report(entered.situation()) + "\n"
+    }
+  }
+
   options = cli.read<Options>("seeds") catch e { return cli.report(e) }
   Console.print(report.report(options.situation()))
   0

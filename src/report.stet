@@ -7,6 +7,8 @@ import ./plans { Plan }
 import ./quality { Quality, SproutTest }
 
 pub fn report(situation: Situation) -> Text {
+  claim result.ends_with(advice_for(situation))
+
   [test_summary(situation.cloth), field_summary(situation), advice_for(situation)].join("\n\n")
 }
 
@@ -32,6 +34,15 @@ fn field_summary(situation: Situation) -> Text {
 }
 
 fn advice_for(situation: Situation) -> Text {
+  // The mark, the steps and the closing odds all belong to the plan that was chosen.
+  claim if situation.jar > 0 and situation.survival > 0.0 {
+    all = advice.compare(situation)
+    best = advice.choose(all)
+    instructed = instructions.text(all[best].plan, situation.jar)
+    closing = verdict(all[best], situation.enough)
+    result == comparison(all, best) + "\n\n" + instructed + "\n\n" + closing
+  }
+
   if situation.jar == 0 { return "The jar is empty, so there's nothing to sow." }
   if situation.survival == 0.0 {
     return "No sprout would survive, so keep the seed in the jar."
@@ -44,6 +55,8 @@ fn advice_for(situation: Situation) -> Text {
 }
 
 fn verdict(row: Outlook, enough: Int) -> Text {
+  claim result.starts_with("Odds of at least {enough.with_noun("filled hole")}: {row.odds.text()}.")
+
   odds = "Odds of at least {enough.with_noun("filled hole")}: {row.odds.text()}."
   if row.odds is :impossible { return "{odds} The jar has fewer seeds than that." }
   if row.is_out_of_reach() {
@@ -54,24 +67,33 @@ fn verdict(row: Outlook, enough: Int) -> Text {
 }
 
 fn comparison(rows: [Outlook], chosen: Size) -> Text {
+  // Below its two lines of headings, the table has every plan, and only the chosen one is marked.
+  claim before unicode.format_table(lines, _) {
+    lines.size == 2 + rows.size
+      and every index, row in rows { lines[2 + index] == row_cells(row, index == chosen) }
+  }
+
   var cells: List<List<Text>> = [
     ["", "", "Sown", "Held", "Odds of", "Average", "Average"],
     ["", "Seeds in each hole", "first", "back", "enough", "holes filled", "seed used"],
   ]
 
-  for index, row in rows {
-    cells.push([
-      if index == chosen { ">" } else { "" },
-      plan_name(row.plan),
-      row.plan.first.seeds.with_commas(),
-      row.plan.held_back.with_commas(),
-      row.odds.text(),
-      with_one_decimal(row.filled_tenths),
-      with_one_decimal(row.used_tenths),
-    ])
-  }
-
+  for index, row in rows { cells.push(row_cells(row, is_marked: index == chosen)) }
   unicode.format_table(cells, [:left, :left, :right, :right, :right, :right, :right]).trim_end()
+}
+
+fn row_cells(row: Outlook, is_marked: Bool) -> List<Text> {
+  claim result.size == 7 and (result[0] == ">") == is_marked and result[4] == row.odds.text()
+
+  [
+    if is_marked { ">" } else { "" },
+    plan_name(row.plan),
+    row.plan.first.seeds.with_commas(),
+    row.plan.held_back.with_commas(),
+    row.odds.text(),
+    with_one_decimal(row.filled_tenths),
+    with_one_decimal(row.used_tenths),
+  ]
 }
 
 fn plan_name(plan: Plan) -> Text {
