@@ -1,4 +1,5 @@
 import ./binomial
+import ./plans
 
 // The field is small, to keep this quick. Everything else may be any size that the options allow.
 test "any situation gets a report, which never promises enough holes" (
@@ -14,4 +15,142 @@ test "any situation gets a report, which never promises enough holes" (
   for line in printed.lines().filter(line => not line.starts_with("Field:")) {
     expect not line.contains("100%") and not line.contains("100.0%")
   }
+}
+
+// What follows reads a report as a household would, from its words alone.
+
+// Returns the whole numbers in some words, so that "1 to 1,200 gaps" gives 1 and 1200.
+fn numbers_in(words: Str) -> List<Int> {
+  words.words().filter_map(word => word.replace(",", "").to_int())
+}
+
+// Returns a table's cells, which are at least two spaces apart.
+fn cells_in(line: Str) -> List<Text> {
+  line.split_text("  ").filter(cell => not cell.is_blank()).map(cell => "{cell.trim()}")
+}
+
+// Returns a number that's higher for odds that read as better.
+fn read_odds(odds: Str) -> F64 {
+  match odds {
+    "0%" => 0.0
+    "under 0.1%" => 0.01
+    "over 99.9%" => 99.99
+    else => odds.trim_suffix("%").to_float() else panic("these aren't odds")
+  }
+}
+
+data Reading {
+  sown: Int = 0,
+  holes: Int = 0,
+  held_back: Int = 0,
+  spare: Int = 0,
+  gap_lines: List<List<Text>> = [],
+}
+
+fn read_steps(steps: Str) -> Reading {
+  var reading = Reading {}
+  for line in steps.lines()[1..] {
+    numbers = numbers_in(line)
+    if line.starts_with("- Sow ") {
+      reading.sown += numbers[0] * numbers[1]
+      reading.holes += numbers[1]
+    } else if line.starts_with("- Leave ") {
+      reading.holes += numbers[0]
+    } else if line.starts_with("- Hold back ") {
+      reading.held_back += numbers[0]
+    } else if line.ends_with(" to spare.") {
+      reading.spare += numbers[0]
+    } else if not line.starts_with("- Once the seedlings are established") {
+      reading.gap_lines.push(cells_in(line))
+    }
+  }
+
+  reading
+}
+
+// Returns the seed that goes into the gaps, which is more than was held back if the line asks it.
+fn Reading.sown_in_gaps(self, gaps: Int) -> Int {
+  matching = @gap_lines.filter(line => {
+    ends = numbers_in(line[0])
+    ends[0] <= gaps <= ends[ends.size - 1]
+  })
+
+  [line] = matching else panic("just one line should have this number of gaps")
+  (outright, if_it_lasts) = match line[1] {
+    "3 seeds in each" => (3, 3)
+    "2 seeds in each, then a third while the seed lasts" => (2, 3)
+    "1 seed in each, then a second while the seed lasts" => (1, 2)
+    "1 seed in each while the seed lasts" => (0, 1)
+    else => panic("the household doesn't know this step")
+  }
+
+  max(outright * gaps, min(if_it_lasts * gaps, @held_back))
+}
+
+fn expect_a_plan_to_follow(situation: Situation) {
+  parts = report(situation).split_text("\n\n").list()
+  [_, _, table, steps, closing] = parts else panic("a report with a plan has five parts")
+  rows = table.lines()[2..].map(line => cells_in(line))
+  marked = rows.filter(row => row[0] == ">")
+  expect marked.size == 1
+  [_, _, sown, held_back, odds, _, _] = marked[0] else panic("a marked row has seven cells")
+  expect rows.all(row => read_odds(row[row.size - 3]) <= read_odds(odds))
+  expect closing.starts_with(
+    "Odds of at least {situation.enough.with_noun("filled hole")}: {odds}."
+  )
+  expect closing.contains("The jar has fewer seeds") == (situation.jar < situation.enough)
+  expect closing.contains("No plan here is likely") == (odds == "under 0.1%")
+
+  reading = read_steps(steps)
+  expect [reading.sown] == numbers_in(sown) and [reading.held_back] == numbers_in(held_back)
+  expect reading.sown + reading.held_back + reading.spare == situation.jar
+  expect reading.holes == situation.holes
+  expect reading.gap_lines.is_empty() == (reading.held_back == 0)
+  if reading.held_back == 0 { return }
+
+  // The odds count on all that was held back, up to three seeds in each gap.
+  for gaps in 1..=situation.holes {
+    expect reading.sown_in_gaps(gaps) == min(reading.held_back, 3 * gaps)
+  }
+}
+
+fn of_twenty(
+  sprouted: Size,
+  jar: Size,
+  holes: plans.Holes,
+  survival: binomial.Chance,
+) -> Situation {
+  cloth = SproutTest { sprouted, tested: 20 }
+  Situation { cloth, jar, holes, survival, enough: advice.default_enough(holes) }
+}
+
+test "the steps and the closing odds are the marked row's, and use the whole jar" {
+  expect_a_plan_to_follow(of_twenty(sprouted: 10, jar: 350, holes: 100, survival: 0.6))
+  expect_a_plan_to_follow(of_twenty(sprouted: 10, jar: 101, holes: 100, survival: 0.5))
+  expect_a_plan_to_follow(of_twenty(sprouted: 19, jar: 401, holes: 100, survival: 0.9))
+  expect_a_plan_to_follow(of_twenty(sprouted: 10, jar: 3500, holes: 1200, survival: 0.6))
+}
+
+test "every jar for a small field gets a plan that can be followed" {
+  holes = each(1, 2, 5)
+  for jar in 1..=6 * holes + 2 {
+    for sprouted in [0, 10, 20] {
+      expect_a_plan_to_follow(of_twenty(sprouted, jar, holes, 0.9))
+    }
+  }
+}
+
+type Jar = Int where 1 <= it <= 2000  // The largest field here can take 1,536 seeds.
+
+test "any test and any survival get a plan that can be followed" (
+  cloth: SproutTest,
+  jar: Jar,
+  extra_holes: u8,
+  spare_holes: u8,
+  survival: binomial.Chance,
+) {
+  if survival == 0.0 { return }
+  holes = 1 + Int(extra_holes)
+  enough = max(holes - spare_holes, 1)
+  expect_a_plan_to_follow(Situation { cloth, jar, holes, survival, enough })
 }
