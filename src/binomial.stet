@@ -12,9 +12,16 @@ const negligible = 1e-20
 // Holds the chance of each number of successes, starting from `fewest`.
 pub data Distribution { fewest: Int, chances: List<F64> }
 
-pub fn Tries.mean(self) -> F64 { F64(@count) * @chance }
+pub fn Tries.mean(self) -> F64 {
+  claim 0.0 <= result <= F64(@count)
+
+  F64(@count) * @chance
+}
 
 pub fn Tries.distribution(self) -> Distribution {
+  // No outcome has more successes than there are tries.
+  claim 0 <= result.fewest and result.fewest + result.chances.size - 1 <= @count
+
   // Working outward from the likeliest number, by the ratio between neighbors, avoids factorials
   // and powers that a float can't hold.
   likeliest = (F64(@count + 1) * @chance).to_int_clamped(0, @count)

@@ -11,6 +11,16 @@ import ./quality { Quality }
 pub data Forecast { chance_of_enough: F64, mean_filled: F64, mean_seeds_used: F64 }
 
 pub fn forecast(plan: Plan, quality: Quality, survival: Chance, enough: Size) -> Forecast {
+  // Each hole counts toward `enough` just once: as filled by the first sowing, or as one try in the
+  // last.
+  claim before binomial.chance_of_at_least(still_needed, light, heavy) {
+    filled_before = enough - still_needed
+    filled_before >= 0 and filled_before + light.count + heavy.count == plan.first.holes
+  }
+
+  // Neither sowing has more tries than the field has holes, however many seeds it has.
+  claim before binomial.Tries.distribution(tries) { tries.count <= plan.first.holes }
+
   var average = Forecast.zero()
   for node in quadrature.nodes(quality, plan.seeds_needed()) {
     average.add(node.weight, season(plan, node.rate * survival, enough))
@@ -31,6 +41,9 @@ fn Forecast.add(edit self, weight: F64, other: Forecast) {
 
 // `growth` is the chance that one seed both sprouts and survives.
 fn season(plan: Plan, growth: Chance, enough: Size) -> Forecast {
+  // Every hole, in both sowings, is sown from the same jar.
+  claim before filled_holes(_, chance) { chance == growth }
+
   if plan.held_back == 0 { return last_sowing(plan.first, growth, enough) }
 
   // A plan that holds seed back gives every hole the same number at first.
@@ -52,8 +65,17 @@ fn season(plan: Plan, growth: Chance, enough: Size) -> Forecast {
 }
 
 fn last_sowing(sowing: Sowing, growth: Chance, still_needed: Int) -> Forecast {
+  // However many seedlings come up, they fill no more holes than there are, apart from rounding.
+  claim result.mean_filled <= F64(sowing.holes) * (1.0 + 1e-14)
+
   (lighter, heavier) = sowing.groups()
   (light, heavy) = (filled_holes(lighter, growth), filled_holes(heavier, growth))
+  prove light.count + heavy.count == sowing.holes
+  prove light.mean() + heavy.mean() <= F64(light.count) + F64(heavy.count)
+  prove F64(light.count) + F64(heavy.count) <= F64(sowing.holes) * (1.0 + 1e-14) by {
+    counts_add_up(light.count, heavy.count, sowing.holes)
+  }
+
   Forecast {
     chance_of_enough: binomial.chance_of_at_least(still_needed, light, heavy),
     mean_filled: light.mean() + heavy.mean(),
@@ -64,6 +86,25 @@ fn last_sowing(sowing: Sowing, growth: Chance, still_needed: Int) -> Forecast {
 // Each hole is one try, however many seeds it has. It's filled unless all of them fail.
 fn filled_holes(group: Group, growth: Chance) -> Tries {
   claim result.count == group.holes
+  claim if group.seeds_each <= 3 {
+    (result.chance - chance_of_a_first_seedling(group.seeds_each, growth)).abs() <= 1e-14
+  }
 
   Tries { count: group.holes, chance: 1.0 - (1.0 - growth).powi(group.seeds_each) }
+}
+
+// Counts only a hole's first seedling: a seed adds its chance if all those before it have failed.
+spec fn chance_of_a_first_seedling(seeds: Int, growth: F64) -> F64 {
+  failure = 1.0 - growth
+  match seeds {
+    0 => 0.0
+    1 => growth
+    2 => growth + failure * growth
+    else => growth + failure * growth + failure * failure * growth
+  }
+}
+
+proof fn counts_add_up(light: Size, heavy: Size, holes: Size) {
+  require light + heavy == holes
+  claim F64(light) + F64(heavy) <= F64(holes) * (1.0 + 1e-14)
 }

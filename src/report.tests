@@ -39,6 +39,10 @@ fn read_odds(odds: Str) -> F64 {
   }
 }
 
+fn read_average(average: Str) -> F64 {
+  average.replace(",", "").to_float() else panic("this isn't a number")
+}
+
 data Reading {
   sown: Int = 0,
   holes: Int = 0,
@@ -100,6 +104,11 @@ fn expect_a_plan_to_follow(situation: Situation) {
   )
   expect closing.contains("The jar has fewer seeds") == (situation.jar < situation.enough)
   expect closing.contains("No plan here is likely") == (odds == "under 0.1%")
+
+  for row in rows {
+    expect read_average(row[row.size - 2]) <= F64(min(situation.holes, situation.jar))
+    expect read_average(row[row.size - 1]) <= F64(situation.jar)
+  }
 
   reading = read_steps(steps)
   expect [reading.sown] == numbers_in(sown) and [reading.held_back] == numbers_in(held_back)
