@@ -38,6 +38,15 @@ pub fn compare(situation: Situation) -> List<Outlook> {
 fn outlook(situation: Situation, plan: Plan) -> Outlook {
   claim result.plan == plan
 
+  // The forecast is for this plan and this household, and never takes the test at face value.
+  claim before forecast.forecast(sown, belief, survival, enough) {
+    sown == plan
+      and survival == situation.survival
+      and enough == situation.enough
+      and belief.sprouting == situation.cloth.sprouted + 1
+      and belief.failing == situation.cloth.tested - situation.cloth.sprouted + 1
+  }
+
   quality = Quality.after(situation.cloth)
   expected = forecast.forecast(plan, quality, situation.survival, situation.enough)
   is_possible = situation.survival > 0.0 and plan.seeds_needed() >= situation.enough

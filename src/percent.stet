@@ -8,7 +8,7 @@ pub type Percent = impossible | about(Tenths)
 
 // Rounds a chance that's above 0 and below 1, even if a float can't tell it from either.
 pub fn Percent.of_chance(chance: F64) -> Percent {
-  claim result is :about(_)
+  claim result is :about(tenths) and (F64(tenths) - 1000.0 * chance).abs() <= 0.5 + 1e-9
 
   :about((chance * 1000.0).round().to_int(0, 1000) else panic("a chance is between 0 and 1"))
 }

@@ -9,3 +9,9 @@ test rounded {
   0.99951 => "over 99.9%"
   1.0     => "over 99.9%"
 }
+
+test "every chance between the two ends is shown with its own digits" {
+  for tenths in 1..1000 {
+    expect Percent.about(tenths).text() == "{(F64(tenths) / 10.0).to_fixed(1)}%"
+  }
+}

@@ -19,7 +19,12 @@ pub fn Quality.after(cloth: SproutTest) -> Quality {
 }
 
 // Returns the chance that the next seed from the jar sprouts.
-pub fn Quality.mean(self) -> F64 { F64(@sprouting) / F64(@sprouting + @failing) }
+pub fn Quality.mean(self) -> F64 {
+  // After a far larger test than this, a float can't hold the doubt, and only the wording keeps it.
+  claim if @sprouting + @failing <= 1_000_000_000_000 { 0.0 < result < 1.0 }
+
+  F64(@sprouting) / F64(@sprouting + @failing)
+}
 
 // Returns the rate that the jar's true rate is below, with the given chance, to six decimal places.
 pub fn Quality.quantile(self, chance: Chance) -> F64 {
