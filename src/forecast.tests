@@ -1,3 +1,5 @@
+import arrays
+import math
 import ./helpers { is_close }
 import ./plans { Holes }
 import ./quality { SproutTest }
@@ -105,4 +107,86 @@ test "after a perfect test, all the holes share the doubt" {
   one_each = plans.candidates(holes, holes)[0]
   actual = forecast(one_each, quality_after(20, 20), 1.0, holes)
   expect is_close(actual.chance_of_enough, 21.0 / F64(21 + holes))
+}
+
+// If a share q of the jar fails, a hole that can have four seeds stays empty with chance q^4. After
+// one seed of one has failed, q has the density 2q, and averaging gives Wallis's product.
+test "filling the gaps of a large field matches a closed formula" {
+  holes = each(1, 30, 2000)
+  var all_filled = 1.0
+  for hole in 1..=holes { all_filled *= F64(2 * hole) / F64(2 * hole + 1) }
+
+  one_then_three = plans.candidates(4 * holes, holes)[1]
+  actual = forecast(one_then_three, quality_after(0, 1), 1.0, holes)
+  expect is_close(actual.chance_of_enough, all_filled)
+  expect is_close(actual.mean_filled, F64(holes) * 2.0 / 3.0)
+  expect is_close(actual.mean_seeds_used, F64(holes) * 3.0)
+}
+
+// A second model reaches fields where the program starts to leave out what's negligible. It adds
+// one hole at a time, and averages over the rate by another rule, with no shortcuts.
+
+// Returns the chance of each number of filled holes, once the seeds are dealt round them.
+fn chances_of_filled(seeds: Int, holes: Int, growth: F64) -> List<F64> {
+  var chances = List.filled(holes + 1, 0.0)
+  chances[0] = 1.0
+  for hole in 0..holes {
+    var stays_empty = 1.0
+    for round in 0..3 {
+      if round * holes + hole < seeds { stays_empty *= 1.0 - growth }
+    }
+
+    for filled in reverse 0..=hole {
+      chances[filled + 1] += chances[filled] * (1.0 - stays_empty)
+      chances[filled] *= stays_empty
+    }
+  }
+
+  chances
+}
+
+// Returns rates and their weights by Fejér's first rule, which is exact below the degree `count`.
+fn even_rates(count: Int) -> List<(F64, F64)> {
+  List.filled_by(count, index => {
+    angle = math.pi * (F64(index) + 0.5) / F64(count)
+    var weight = 1.0
+    for term in 1..=count / 2 {
+      weight -= 2.0 * (F64(2 * term) * angle).cos() / F64(4 * term * term - 1)
+    }
+
+    ((1.0 + angle.cos()) / 2.0, weight)
+  })
+}
+
+// Returns the same three numbers as `model`.
+fn model_by_holes(plan: Plan, cloth: SproutTest, survival: F64, enough: Int) -> [F64; 3] {
+  holes = plan.first.holes
+  var totals = [0.0; 3], total_weight = 0.0
+  for (rate, share) in even_rates(plan.first.seeds + plan.held_back + cloth.tested + 1) {
+    weight = share * rate.powi(cloth.sprouted) * (1.0 - rate).powi(cloth.tested - cloth.sprouted)
+    total_weight += weight
+    for early, first_chance in chances_of_filled(plan.first.seeds, holes, rate * survival) {
+      gaps = holes - early
+      for late, later_chance in chances_of_filled(plan.held_back, gaps, rate * survival) {
+        chance = weight * first_chance * later_chance
+        if early + late >= enough { totals[0] += chance }
+        totals[1] += chance * F64(early + late)
+        totals[2] += chance * F64(plan.first.seeds + min(plan.held_back, 3 * gaps))
+      }
+    }
+  }
+
+  arrays.map(totals, total => total / total_weight)
+}
+
+test "a field of 40 holes matches adding one hole at a time" {
+  (sprouted, tested, survival, enough) = each((1, 2, 1.0, 20), (10, 20, 0.6, 32), (20, 20, 0.9, 40))
+  cloth = SproutTest { sprouted, tested }
+  for plan in plans.candidates(each(33, 57, 101, 175), 40) {
+    expected = model_by_holes(plan, cloth, survival, enough)
+    actual = forecast(plan, Quality.after(cloth), survival, enough)
+    expect is_close(actual.chance_of_enough, expected[0])
+    expect is_close(actual.mean_filled, expected[1])
+    expect is_close(actual.mean_seeds_used, expected[2])
+  }
 }
