@@ -47,6 +47,12 @@ fn outlook(situation: Situation, plan: Plan) -> Outlook {
       and belief.failing == situation.cloth.tested - situation.cloth.sprouted + 1
   }
 
+  // The odds that are compared are the forecast's, to the nearest tenth of a percent.
+  claim if result.odds is :about(tenths) {
+    last forecast.forecast returned worked_out
+      and (F64(tenths) - 1000.0 * worked_out.chance_of_enough).abs() <= 0.5 + 1e-9
+  }
+
   quality = Quality.after(situation.cloth)
   expected = forecast.forecast(plan, quality, situation.survival, situation.enough)
   is_possible = situation.survival > 0.0 and plan.seeds_needed() >= situation.enough

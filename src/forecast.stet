@@ -21,6 +21,11 @@ pub fn forecast(plan: Plan, quality: Quality, survival: Chance, enough: Size) ->
   // Neither sowing has more tries than the field has holes, however many seeds it has.
   claim before binomial.Tries.distribution(tries) { tries.count <= plan.first.holes }
 
+  // The average is exact only if it allows for the seeds of both sowings.
+  claim before quadrature.nodes(belief, seeds) {
+    belief == quality and seeds >= plan.first.seeds + plan.held_back
+  }
+
   var average = Forecast.zero()
   for node in quadrature.nodes(quality, plan.seeds_needed()) {
     average.add(node.weight, season(plan, node.rate * survival, enough))

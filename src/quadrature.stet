@@ -14,6 +14,8 @@ pub data Node { rate: Chance, weight: F64 }
 // coefficient is at most 2 exp(-j^2 / (2 seeds)). With 5 sqrt(seeds) nodes, the first one that's
 // missed is below 2 exp(-50), which a float can't show.
 pub fn nodes(quality: Quality, seeds: Int) -> List<Node> {
+  claim 2 * result.size > seeds or result.size * result.size >= 25 * seeds
+
   count = min(seeds / 2 + 1, 5 * (seeds.isqrt() + 1))
   var matrix = jacobi_matrix(quality, count)
   matrix.diagonalize()
