@@ -45,6 +45,25 @@ test "prints the whole report" with scenarios {
   })
 }
 
+test "repeats the numbers that were entered, and plans for those" with scenarios {
+  with_tool(() => {
+    printed = run_command(
+      "--sprouted 1 --tested 1 --seeds 1001 --holes 1000 --survival 62.5% --enough 1"
+    ).stdout
+    expect printed.starts_with("""
+      Test: 1 of 1 seed sprouted.
+      The chance that a seed from the jar sprouts is 66.7%.
+      Nine times in ten, the jar's true rate is between 22.4% and 97.5%.
+
+      Field: 1,000 holes, where 62.5% of sprouts survive.
+      Jar: 1,001 seeds.
+      Enough: 1 filled hole.
+      """)
+    expect printed.ends_with("\nOdds of at least 1 filled hole: over 99.9%.\n")
+    expect run_command("{field} --survival -0%").stdout.contains(" where 0% of sprouts survive.")
+  })
+}
+
 test "a perfect test leaves room for doubt" with scenarios {
   with_tool(() => {
     printed = run_command("--sprouted 20 --seeds 21 --holes 21 --enough 21 --survival 100%").stdout
@@ -84,6 +103,11 @@ test "refuses counts that can't be right" with scenarios {
   with_tool(() => {
     for (options, message) in [
       ("--sprouted 21 --seeds 9 --holes 5", "--sprouted is more than --tested"),
+      ("--sprouted 11 --tested 10 --seeds 9 --holes 5", "--sprouted is more than --tested"),
+      (
+        "--sprouted 9 --seeds 9 --holes 5 --enough 0",
+        "--enough must be at least 1, and not too large",
+      ),
       (
         "--sprouted 0 --tested 0 --seeds 9 --holes 5",
         "--tested must be at least 1, and not too large",

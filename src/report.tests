@@ -17,6 +17,17 @@ test "any situation gets a report, which never promises enough holes" (
   }
 }
 
+fn plan_names(jar: Size) -> Text {
+  plans.candidates(jar, 10).map(plan => plan_name(plan)).join("; ")
+}
+
+test plan_names {
+  1  => "1 in some, 0 in the rest"
+  10 => "1"
+  11 => "1; 1, then fill gaps; 2 in some, 1 in the rest"
+  31 => "1; 1, then fill gaps; 2; 2, then fill gaps; 3; 3, then fill gaps"
+}
+
 // What follows reads a report as a household would, from its words alone.
 
 // Returns the whole numbers in some words, so that "1 to 1,200 gaps" gives 1 and 1200.
