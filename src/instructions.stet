@@ -32,6 +32,7 @@ fn steps(plan: Plan, jar: Size) -> List<Step> {
     }
   }
 
+  claim result.sum(step => if step is :sow(_) { seeds_in(step) } else { 0 }) == plan.first.seeds
   claim result.count(step => step is :fill_gaps(_, _)) == if plan.held_back > 0 { 1 } else { 0 }
 
   var steps = List<Step>()
