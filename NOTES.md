@@ -22,6 +22,8 @@
 3. A perfect test is never taken as proof that every seed will sprout. No odds are shown as 100%.
 4. The odds are exact for one unknown seed quality, which every hole and both sowings share.
 5. No plan in the comparison shows better odds than the one that's recommended.
+6. The row marked `>`, the steps and the closing odds all belong to the recommended plan.
+7. The steps account for every seed in the jar and every hole in the field, each just once.
 
 ## Other rules
 - A sowing is spread as evenly as it can be: no hole gets two seeds more than another.
@@ -29,9 +31,10 @@
   and holds nothing back.
 - At most three seeds for each hole are held back. Any more are spare, and stay in the jar.
 - The later sowing goes into the gaps even if enough holes are filled already.
-- Odds are compared as they're shown, to a tenth of a percent. Of plans with equal odds, the one
-  that uses the least seed on average wins, and then the one that's listed first.
-- If every plan's odds round to nothing, the one that fills the most holes on average wins.
+- Odds and averages are compared as they're shown, to one decimal place. Of plans with equal odds,
+  the one that uses the least seed on average wins, and then the one that's listed first.
+- If every plan's odds round to nothing, the one that fills the most holes on average wins. A tie
+  there is settled in the same way.
 - Odds are shown as 0% only if enough can't happen: there are fewer seeds than that, or no sprout
   survives. Otherwise they run from "under 0.1%" to "over 99.9%".
 - `--survival` is a percentage with its sign, or a fraction from 0 to 1. A bare 70 is refused.

@@ -60,20 +60,42 @@ of a percent. They take the survival chance as given, and leave out weather that
 once. NOTES.md lists the assumptions.
 
 ## What's proved, and what's tested
-Proved for every input:
-- No plan uses more seed than the jar holds, counting the later sowing, however many gaps there are.
-  There is at least one plan to compare unless the jar is empty.
-- The list for filling gaps covers every possible number of gaps, and the number that it gives for
-  every gap never needs more seed than was held back.
-- No plan in the comparison has better rounded odds than the chosen one. Of those with equal odds,
-  it uses the least seed on average, or fills the most holes if the odds round to nothing.
-- Any test is counted with one more failed seed and one more sprouted seed, so a perfect one isn't
-  taken as proof. No odds are ever worded as 100%.
+Proved for every input that gets an answer:
+- **The jar.** No plan uses more seed than the jar holds, counting the later sowing, however many
+  gaps there are. The printed steps account for each seed in the jar just once, as sown, held back
+  or spare, and for each hole just once. Each step is worded with the numbers that were added up.
+- **The gaps.** Each possible number of gaps is in just one range of the list. What a range asks for
+  outright never needs more seed than was held back, and anything more is worded "while the seed
+  lasts". Setting each range beside its words is only tested.
+- **A hole counts once.** Wherever the odds of enough are worked out, the holes that are already
+  filled and those that are still to be tried add up to the field. A hole is one try however many
+  seeds it has, and the chance given to it is that of at least one seedling, to 14 decimal places.
+  Adding those tries up into odds and averages is only tested.
+- **A perfect test isn't proof.** Every forecast counts the test with one more failed seed and one
+  more sprouted seed. No odds are worded as 100%. A plan's odds are 0% exactly when the jar has
+  fewer seeds than enough, or no sprout survives.
+- **The choice.** One, two and three per hole are all compared as far as the jar goes, and so is
+  filling gaps after each if seed is left. A plan's odds are its forecast's, to the nearest tenth of
+  a percent, and no plan has better odds than the chosen one. If they round to nothing, it fills the
+  most holes of those with equal odds. After that it uses the least seed, and then it's listed first.
+- **The report.** Unless the options are refused, the command prints the report for the numbers that
+  were read. If it has a plan, just one row is marked `>`, and that row, the steps and the closing
+  odds all belong to the chosen plan. The proof follows the table as far as its cells.
 
 Only tested:
-- The odds and averages themselves, including that a hole with several seedlings counts once and
-  that all holes share one seed quality. They're compared, to about 11 digits, with a model that
-  follows each seed in small fields, with exact fractions for 100 holes, and with a closed formula
-  for 5,000.
-- That every plan that the jar allows is compared, the reading of the options, and the wording of
-  the report.
+- The odds and averages themselves, including that all holes share one seed quality. It's proved
+  that both sowings use the same rate, and that as many rates are averaged as the method calls for,
+  but not that the rates, their weights or the sums are right. The results are compared, to about 11
+  digits, with a model that follows each seed in up to 4 holes, a second model for 40 holes, exact
+  fractions for 100, and closed formulas for up to 5,000.
+- The range for the jar's true rate.
+- The reading of the options, the layout of the two tables, the order of the steps, and the rest of
+  the wording. One test reads reports as a household would, and follows them for every number of
+  gaps.
+- That the command ends with an answer. The largest field that's tested in full has 100,000 holes.
+  There's no limit on the field, and a vast one can run out of time or memory.
+
+Checked on every run:
+- The options are in range, or the command exits with 2.
+- A chance that's about to be shown rounds to between 0% and 100%. If it didn't, the command would
+  stop without printing a report, as it would at an overflow.
