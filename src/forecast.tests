@@ -1,4 +1,3 @@
-import arrays
 import math
 import ./helpers { is_close }
 import ./plans { Holes }
@@ -176,7 +175,8 @@ fn model_by_holes(plan: Plan, cloth: SproutTest, survival: F64, enough: Int) -> 
     }
   }
 
-  arrays.map(totals, total => total / total_weight)
+  for edit total in totals { total /= total_weight }
+  totals
 }
 
 test "a field of 40 holes matches adding one hole at a time" {
