@@ -26,6 +26,7 @@ pub fn compare(situation: Situation) -> List<Outlook> {
   claim result.is_empty() == (situation.jar == 0)
   claim result.map(row => row.plan) == plans.candidates(situation.jar, situation.holes)
   claim every row in result { row.plan.first.holes == situation.holes }
+  claim every row in result { row == outlook(situation, row.plan) }
 
   // A household is told that it has no chance only if that's so.
   claim every row in result {
