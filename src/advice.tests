@@ -43,6 +43,14 @@ test "a full tie goes to the plan that's listed first" {
   expect chosen(case) == (100, 1)
 }
 
+// Two seeds fill one hole with a chance of exactly 78.75%, whether they go in together or in turn.
+test "equal odds that are halfway between two tenths still tie" {
+  cloth = SproutTest { sprouted: 4, tested: 6 }
+  case = Situation { cloth, jar: 2, holes: 1, survival: 0.9, enough: 1 }
+  expect compare(case).map(row => row.odds.text()) == ["56.3%", "78.8%", "78.8%"]
+  expect chosen(case) == (1, 1)
+}
+
 test "only too few seeds or no survival make enough impossible" {
   expect compare(situation(sprouted: 20, jar: 79, survival: 1.0))[0].odds == :impossible
   expect compare(situation(sprouted: 20, jar: 500, survival: 0.0))[0].odds == :impossible
