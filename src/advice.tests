@@ -51,6 +51,34 @@ test "equal odds that are halfway between two tenths still tie" {
   expect chosen(case) == (1, 1)
 }
 
+// Returns the nearest whole number, with a half rounded up.
+fn rounded_ratio(numerator: Int, denominator: Int) -> Int {
+  (2 * numerator + denominator) / (2 * denominator)
+}
+
+// With two seeds and one hole, whole numbers are enough to work out every cell.
+test "every figure for a single hole is its exact fraction, rounded" {
+  tested = each(1..21)
+  for sprouted in 0..=tested {
+    for percent in 1..=100 {
+      // These are the chances that one seed grows, that two both do, and that either does.
+      whole = 100 * 100 * (tested + 2) * (tested + 3)
+      one = 100 * percent * (sprouted + 1) * (tested + 3)
+      both = percent * percent * (sprouted + 1) * (sprouted + 2)
+      either = 2 * one - both
+
+      cloth = SproutTest { sprouted, tested }
+      rows =
+        compare(Situation { cloth, jar: 2, holes: 1, survival: F64(percent) / 100.0, enough: 1 })
+      for index, (filled, used) in [(one, whole), (either, 2 * whole - one), (either, 2 * whole)] {
+        expect rows[index].odds == :about(rounded_ratio(1000 * filled, whole))
+        expect rows[index].filled_tenths == rounded_ratio(10 * filled, whole)
+        expect rows[index].used_tenths == rounded_ratio(10 * used, whole)
+      }
+    }
+  }
+}
+
 test "only too few seeds or no survival make enough impossible" {
   expect compare(situation(sprouted: 20, jar: 79, survival: 1.0))[0].odds == :impossible
   expect compare(situation(sprouted: 20, jar: 500, survival: 0.0))[0].odds == :impossible
