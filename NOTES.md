@@ -31,8 +31,9 @@
   and holds nothing back.
 - At most three seeds for each hole are held back. Any more are spare, and stay in the jar.
 - The later sowing goes into the gaps even if enough holes are filled already.
-- Odds and averages are compared as they're shown, to one decimal place. Of plans with equal odds,
-  the one that uses the least seed on average wins, and then the one that's listed first.
+- Odds and averages are compared as they're shown, to one decimal place, with a half rounded up. Of
+  plans with equal odds, the one that uses the least seed on average wins, and then the one that's
+  listed first.
 - If every plan's odds round to nothing, the one that fills the most holes on average wins. A tie
   there is settled in the same way.
 - Odds are shown as 0% only if enough can't happen: there are fewer seeds than that, or no sprout

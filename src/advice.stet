@@ -4,6 +4,7 @@ import ./forecast
 import ./percent { Percent }
 import ./plans { Holes, Plan }
 import ./quality { Quality, SproutTest }
+import ./rounding
 
 // What the adviser enters.
 pub data Situation { cloth: SproutTest, jar: Size, holes: Holes, survival: Chance, enough: Holes }
@@ -66,7 +67,7 @@ fn outlook(situation: Situation, plan: Plan) -> Outlook {
 }
 
 fn to_tenths(mean: F64) -> Int {
-  (mean * 10.0).round().to_int() else panic("a mean is no more than the seeds in the jar")
+  rounding.nearest(mean * 10.0).to_int() else panic("a mean is no more than the seeds in the jar")
 }
 
 // Odds that round to nothing can't tell plans apart.

@@ -37,7 +37,7 @@ test "when enough is out of reach, the plan fills the most holes" {
 }
 
 test "a full tie goes to the plan that's listed first" {
-  case = situation(sprouted: 10, jar: 101, survival: 0.5)
+  case = situation(sprouted: 10, jar: 101, survival: 0.4)
   rows = compare(case)
   expect Outlook { ..rows[1], plan: rows[2].plan } == rows[2]
   expect chosen(case) == (100, 1)

@@ -1,4 +1,5 @@
 // Chances as people read them.
+import ./rounding
 
 pub type Tenths = Int where 0 <= it <= 1000
 
@@ -10,7 +11,8 @@ pub type Percent = impossible | about(Tenths)
 pub fn Percent.of_chance(chance: F64) -> Percent {
   claim result is :about(tenths) and (F64(tenths) - 1000.0 * chance).abs() <= 0.5 + 1e-9
 
-  :about((chance * 1000.0).round().to_int(0, 1000) else panic("a chance is between 0 and 1"))
+  rounded = rounding.nearest(chance * 1000.0)
+  :about(rounded.to_int(0, 1000) else panic("a chance is between 0 and 1"))
 }
 
 // Returns a number that's higher for a better chance.
