@@ -81,6 +81,17 @@ test "says so when enough is out of reach" with scenarios {
   })
 }
 
+// Every row shows 0.0 holes here, and the chosen plan fills a sixth as many as the last one.
+test "a plan that only ties for the most holes isn't said to fill the most" with scenarios {
+  with_tool(() => {
+    printed = run_command("--sprouted 0 --seeds 100 --holes 10 --survival 1%").stdout
+    expect printed.contains("- Sow 1 seed per hole in 10 holes.\n- That leaves at least 90 seeds")
+    expect printed.ends_with(
+      "\nNo plan here is likely to reach that, and none fills noticeably more holes than this one.\n"
+    )
+  })
+}
+
 test "says so when there's nothing to plan" with scenarios {
   with_tool(() => {
     expect run_command("--sprouted 17 --seeds 0 --holes 100 --survival 70%").stdout
