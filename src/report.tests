@@ -1,4 +1,5 @@
 import ./binomial
+import ./forecast
 import ./plans
 
 // The field is small, to keep this quick. Everything else may be any size that the options allow.
@@ -173,4 +174,27 @@ test "any test and any survival get a plan that can be followed" (
   holes = 1 + Int(extra_holes)
   enough = max(holes - spare_holes, 1)
   expect_a_plan_to_follow(Situation { cloth, jar, holes, survival, enough })
+}
+
+test "what's said of the holes that a plan fills is true before they're rounded" {
+  (holes, survival) = (each(2, 6, 30), each(0.01, 0.05, 0.35))
+  for sprouted in 0..=5 {
+    for jar in 1..=6 * holes {
+      situation = of_twenty(sprouted, jar, holes, survival)
+      quality = Quality.after(situation.cloth)
+      rows = advice.compare(situation)
+      filled = rows.map(row => {
+        forecast.forecast(row.plan, quality, survival, situation.enough).mean_filled
+      })
+
+      ours = filled[advice.choose(rows)]
+      printed = report(situation)
+      if printed.contains("fills the most holes") {
+        expect filled.all(theirs => theirs <= ours)
+      } else if printed.contains("No plan here is likely") {
+        expect filled.all(theirs => theirs < ours + 0.1)
+        expect filled.count(theirs => theirs > ours - 0.1) > 1
+      }
+    }
+  }
 }
