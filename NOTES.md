@@ -35,7 +35,7 @@
   plans with equal odds, the one that uses the least seed on average wins, and then the one that's
   listed first.
 - If every plan's odds round to nothing, the one that fills the most holes on average wins. A tie
-  there is settled in the same way.
+  there is settled in the same way, and the report then says only that none fills noticeably more.
 - Odds are shown as 0% only if enough can't happen: there are fewer seeds than that, or no sprout
   survives. Otherwise they run from "under 0.1%" to "over 99.9%".
 - `--survival` is a percentage with its sign, or a fraction from 0 to 1. A bare 70 is refused.

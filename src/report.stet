@@ -39,7 +39,7 @@ fn advice_for(situation: Situation) -> Text {
     all = advice.compare(situation)
     best = advice.choose(all)
     instructed = instructions.text(all[best].plan, situation.jar)
-    closing = verdict(all[best], situation.enough)
+    closing = verdict(all[best], all, situation.enough)
     result == comparison(all, best) + "\n\n" + instructed + "\n\n" + closing
   }
 
@@ -51,19 +51,23 @@ fn advice_for(situation: Situation) -> Text {
   rows = advice.compare(situation)
   chosen = advice.choose(rows)
   steps = instructions.text(rows[chosen].plan, situation.jar)
-  [comparison(rows, chosen), steps, verdict(rows[chosen], situation.enough)].join("\n\n")
+  [comparison(rows, chosen), steps, verdict(rows[chosen], rows, situation.enough)].join("\n\n")
 }
 
-fn verdict(row: Outlook, enough: Int) -> Text {
+fn verdict(row: Outlook, rows: [Outlook], enough: Int) -> Text {
   claim result.starts_with("Odds of at least {enough.with_noun("filled hole")}: {row.odds.text()}.")
 
   odds = "Odds of at least {enough.with_noun("filled hole")}: {row.odds.text()}."
   if row.odds is :impossible { return "{odds} The jar has fewer seeds than that." }
-  if row.is_out_of_reach() {
-    return "{odds}\nNo plan here is likely to reach that, so this is the one that fills the most holes."
-  }
+  if not row.is_out_of_reach() { return odds }
 
-  odds
+  // A plan that shows the same average may fill slightly more.
+  unlikely = "{odds}\nNo plan here is likely to reach that"
+  if rows.count(other => other.filled_tenths == row.filled_tenths) > 1 {
+    "{unlikely}, and none fills noticeably more holes than this one."
+  } else {
+    "{unlikely}, so this is the one that fills the most holes."
+  }
 }
 
 fn comparison(rows: [Outlook], chosen: Size) -> Text {
