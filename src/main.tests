@@ -64,6 +64,15 @@ test "repeats the numbers that were entered, and plans for those" with scenarios
   })
 }
 
+test "a survival next to 0% or 100% isn't repeated as either" with scenarios {
+  with_tool(() => {
+    expect run_command("{field} --survival 1e-14").stdout
+      .contains(" where under 0.0000000001% of sprouts survive.")
+    expect run_command("{field} --survival 99.999999999999%").stdout
+      .contains(" where over 99.9999999999% of sprouts survive.")
+  })
+}
+
 test "a perfect test leaves room for doubt" with scenarios {
   with_tool(() => {
     printed = run_command("--sprouted 20 --seeds 21 --holes 21 --enough 21 --survival 100%").stdout
