@@ -18,6 +18,14 @@ test "any situation gets a report, which never promises enough holes" (
   }
 }
 
+test "survival reads as none or all only if it is" (drawn: binomial.Chance) {
+  small = drawn * (0.1).powi(each(0, 6, 12, 18))
+  survival = each(small, 1.0 - small)
+  summary = field_summary(of_twenty(sprouted: 17, jar: 250, holes: 100, survival))
+  expect summary.contains(" where 0% ") == (survival == 0.0)
+  expect summary.contains(" where 100% ") == (survival == 1.0)
+}
+
 fn plan_names(jar: Size) -> Text {
   plans.candidates(jar, 10).map(plan => plan_name(plan)).join("; ")
 }
