@@ -38,5 +38,6 @@
   there is settled in the same way, and the report then says only that none fills noticeably more.
 - Odds are shown as 0% only if enough can't happen: there are fewer seeds than that, or no sprout
   survives. Otherwise they run from "under 0.1%" to "over 99.9%".
-- `--survival` is a percentage with its sign, or a fraction from 0 to 1. A bare 70 is refused.
+- `--survival` is a percentage with its sign, or a fraction from 0 to 1. A bare 70 is refused. The
+  report repeats it to ten decimal places, but never rounds it to 0% or 100%.
 - With an empty jar, or a survival of 0, the report says so and gives no plan.

@@ -1,6 +1,7 @@
 // Words the advice, for an adviser to read out or hand over.
 import unicode
 import ./advice { Outlook, Situation }
+import ./binomial { Chance }
 import ./instructions
 import ./percent { Percent }
 import ./plans { Plan }
@@ -25,12 +26,19 @@ fn test_summary(cloth: SproutTest) -> Text {
 }
 
 fn field_summary(situation: Situation) -> Text {
-  survival = (situation.survival.abs() * 100.0).to_fixed(10).without_trailing_zeros()
+  survival = survival_text(situation.survival)
   """
-    Field: {situation.holes.with_noun("hole")}, where {survival}% of sprouts survive.
+    Field: {situation.holes.with_noun("hole")}, where {survival} of sprouts survive.
     Jar: {situation.jar.with_noun("seed")}.
     Enough: {situation.enough.with_noun("filled hole")}.
     """
+}
+
+// Ten places are enough to repeat what was typed, without the error of making it a float.
+fn survival_text(survival: Chance) -> Text {
+  if 0.0 < survival < 1e-12 { return "under 0.0000000001%" }
+  if 1.0 - 1e-12 < survival < 1.0 { return "over 99.9999999999%" }
+  "{(survival.abs() * 100.0).to_fixed(10).without_trailing_zeros()}%"
 }
 
 fn advice_for(situation: Situation) -> Text {
