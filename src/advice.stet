@@ -55,6 +55,11 @@ fn outlook(situation: Situation, plan: Plan) -> Outlook {
       and (F64(tenths) - 1000.0 * worked_out.chance_of_enough).abs() <= 0.5 + 1e-9
   }
 
+  // So are the averages that settle a tie, to the nearest tenth of a hole or a seed.
+  claim last forecast.forecast returned worked_out
+    and is_in_tenths(result.filled_tenths, worked_out.mean_filled)
+    and is_in_tenths(result.used_tenths, worked_out.mean_seeds_used)
+
   quality = Quality.after(situation.cloth)
   expected = forecast.forecast(plan, quality, situation.survival, situation.enough)
   is_possible = situation.survival > 0.0 and plan.seeds_needed() >= situation.enough
@@ -66,7 +71,14 @@ fn outlook(situation: Situation, plan: Plan) -> Outlook {
   }
 }
 
+// The second allowance is for a mean that's too large for a float to hold its tenths.
+spec fn is_in_tenths(tenths: Int, mean: F64) -> Bool {
+  (F64(tenths) - 10.0 * mean).abs() <= 0.5 + 1e-9 + 1e-14 * mean.abs()
+}
+
 fn to_tenths(mean: F64) -> Int {
+  claim is_in_tenths(result, mean)
+
   rounding.nearest(mean * 10.0).to_int() else panic("a mean is no more than the seeds in the jar")
 }
 
