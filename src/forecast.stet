@@ -18,6 +18,15 @@ pub fn forecast(plan: Plan, quality: Quality, survival: Chance, enough: Size) ->
     filled_before >= 0 and filled_before + light.count + heavy.count == plan.first.holes
   }
 
+  // The odds count on just the seed that the plan has, up to three in each gap.
+  claim before last_sowing(sowing, _, _) {
+    if plan.held_back == 0 {
+      sowing == plan.first
+    } else {
+      sowing.seeds == min(plan.held_back, 3 * sowing.holes)
+    }
+  }
+
   // Neither sowing has more tries than the field has holes, however many seeds it has.
   claim before binomial.Tries.distribution(tries) { tries.count <= plan.first.holes }
 
@@ -72,6 +81,12 @@ fn season(plan: Plan, growth: Chance, enough: Size) -> Forecast {
 fn last_sowing(sowing: Sowing, growth: Chance, still_needed: Int) -> Forecast {
   // However many seedlings come up, they fill no more holes than there are, apart from rounding.
   claim result.mean_filled <= F64(sowing.holes) * (1.0 + 1e-14)
+
+  // The tries are this sowing's holes, each with the chance for its own number of seeds.
+  claim before binomial.chance_of_at_least(_, first, second) {
+    first == filled_holes(sowing.groups().0, growth)
+      and second == filled_holes(sowing.groups().1, growth)
+  }
 
   (lighter, heavier) = sowing.groups()
   (light, heavy) = (filled_holes(lighter, growth), filled_holes(heavier, growth))
