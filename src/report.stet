@@ -96,6 +96,8 @@ fn comparison(rows: [Outlook], chosen: Size) -> Text {
 
 fn row_cells(row: Outlook, is_marked: Bool) -> List<Text> {
   claim result.size == 7 and (result[0] == ">") == is_marked and result[4] == row.odds.text()
+  claim result[2] == row.plan.first.seeds.with_commas()
+  claim result[3] == row.plan.held_back.with_commas()
 
   [
     if is_marked { ">" } else { "" },
