@@ -1,6 +1,10 @@
 # Notes
 
 ## Open questions about the spec
+- **May a gap get more than three seeds?** Here it gets at most three, like a hole in the first
+  sowing. With a full jar and poor growth, that costs a lot. For 14 of 20, 300 seeds, 50 holes and
+  30% survival, the best plan has odds of 30% and leaves 74 seeds unused on average. Sharing all the
+  held seed among the gaps would give about 80%.
 - **How many filled holes are enough?** The spec doesn't list it among the inputs. It's 80% of the
   holes, rounded up, unless the adviser gives a number.
 - **What's believed about the jar before the test?** Here every sprouting rate is equally likely.
@@ -11,10 +15,15 @@
   by itself. A drought or a flood that takes the whole field isn't in the odds.
 - **When are the gaps counted?** After the first sowing's losses, and just once. A hole that's
   filled by then stays filled.
-- **May a gap get more than three seeds?** Here it gets at most three, like a hole in the first
-  sowing.
 - **Should every split of the jar be tried?** Seed is only held back after one, two or three in
-  every hole, as the spec lists. A split in between can have slightly better odds.
+  every hole, as the spec lists. A split in between can have slightly better odds. For 18 of 20, 200
+  seeds, 50 holes and 30% survival, sowing 135 first would give 59.0% in place of 57.5%.
+- **Should poor odds that tie go to the least seed, or the most holes?** Here it's the least seed,
+  unless the odds round to nothing. For 9 of 20, 21 seeds, 20 holes and 75% survival, every plan
+  shows 0.1%. The chosen one saves a seed, and fills 6.8 holes where another would fill 7.2.
+- **Should a vast field be refused?** The spec gives no limit, so there's none. With tens of
+  millions of both holes and seeds the command seems to hang, and the largest counts that it accepts
+  take over 13 GB of memory. A limit, such as a million holes, would make that an error message.
 
 ## Rules that must always hold
 1. No plan uses more seed than the jar holds, counting the later sowing, however many gaps there are.

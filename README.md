@@ -46,8 +46,9 @@ Odds of at least 80 filled holes: 99.5%.
 | `--survival CHANCE` | the chance that a sprout survives outdoors, as `70%` or `0.7` |
 | `--enough N` | how many filled holes are enough, 80% of the holes unless given |
 
-A wrong option exits with 2. A field of 10,000 holes takes about half a second, and one of a million
-under a minute.
+A wrong option exits with 2. After a test of 20 seeds, a field of 10,000 holes takes under a second,
+and one of a million about a minute. A test of many thousands of seeds can make a large field
+much slower.
 
 ## What the odds mean
 The jar has one sprouting rate, which the test only hints at. The odds are worked out for the whole
@@ -64,23 +65,27 @@ Proved for every input that gets an answer:
 - **The jar.** No plan uses more seed than the jar holds, counting the later sowing, however many
   gaps there are. The printed steps account for each seed in the jar just once, as sown, held back
   or spare, and for each hole just once. Each step is worded with the numbers that were added up.
+  The odds of filling gaps count on just the seed that was held back.
 - **The gaps.** Each possible number of gaps is in just one range of the list. What a range asks for
   outright never needs more seed than was held back, and anything more is worded "while the seed
   lasts". Setting each range beside its words is only tested.
 - **A hole counts once.** Wherever the odds of enough are worked out, the holes that are already
   filled and those that are still to be tried add up to the field. A hole is one try however many
-  seeds it has, and the chance given to it is that of at least one seedling, to 14 decimal places.
-  Adding those tries up into odds and averages is only tested.
+  seeds it has. In a plan's last or only sowing, the chance given to it is that of at least one
+  seedling, to 14 decimal places. That an earlier sowing uses that chance too is only tested, and so
+  is adding the tries up into odds and averages.
 - **A perfect test isn't proof.** Every forecast counts the test with one more failed seed and one
-  more sprouted seed. No odds are worded as 100%. A plan's odds are 0% exactly when the jar has
-  fewer seeds than enough, or no sprout survives.
+  more sprouted seed. No plan's odds are worded as 100%. They're 0% exactly when the jar has fewer
+  seeds than enough, or no sprout survives.
 - **The choice.** One, two and three per hole are all compared as far as the jar goes, and so is
-  filling gaps after each if seed is left. A plan's odds are its forecast's, to the nearest tenth of
-  a percent, and no plan has better odds than the chosen one. If they round to nothing, it fills the
-  most holes of those with equal odds. After that it uses the least seed, and then it's listed first.
-- **The report.** Unless the options are refused, the command prints the report for the numbers that
+  filling gaps after each if seed is left. A plan's odds and averages are its forecast's, rounded to
+  one decimal place, and it's those that are compared. No plan has better odds than the chosen one.
+  If they round to nothing, it fills the most holes of those with equal odds. After that it uses the
+  least seed, and then it's listed first.
+- **The report.** Unless the options are refused, the command prints the advice for the numbers that
   were read. If it has a plan, just one row is marked `>`, and that row, the steps and the closing
-  odds all belong to the chosen plan. The proof follows the table as far as its cells.
+  odds all belong to the chosen plan. The proof follows the table as far as the cells for each row's
+  mark, seed sown, seed held back and odds.
 
 Only tested:
 - The odds and averages themselves, including that all holes share one seed quality. It's proved
@@ -88,7 +93,10 @@ Only tested:
   but not that the rates, their weights or the sums are right. The results are compared, to about 11
   digits, with a model that follows each seed in up to 4 holes, a second model for 40 holes, exact
   fractions for 100, and closed formulas for up to 5,000.
-- The range for the jar's true rate.
+- That a figure of exactly a half is rounded up, so that equal plans tie.
+- The report's opening lines: the numbers that it repeats, the chance that a seed sprouts, including
+  after a perfect test, and the range for the jar's true rate.
+- The names and averages in the table, and the sentence that follows hopeless odds.
 - The reading of the options, the layout of the two tables, the order of the steps, and the rest of
   the wording. One test reads reports as a household would, and follows them for every number of
   gaps.
