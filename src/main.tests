@@ -101,6 +101,22 @@ test "a plan that only ties for the most holes isn't said to fill the most" with
   })
 }
 
+test "three gaps that take all six held seeds aren't offered a third" with scenarios {
+  with_tool(() => {
+    expect run_command("--sprouted 17 --seeds 16 --holes 10 --survival 70%").stdout.ends_with("""
+      - Hold back 6 seeds for the gaps.
+      - Once the seedlings are established, count the holes that have none, and sow those:
+          1 to 2 gaps   3 seeds in each
+          3 gaps        2 seeds in each
+          4 to 6 gaps   1 seed in each, then a second while the seed lasts
+          7 to 10 gaps  1 seed in each while the seed lasts
+
+      Odds of at least 8 filled holes: 76.3%.
+
+      """)
+  })
+}
+
 test "says so when there's nothing to plan" with scenarios {
   with_tool(() => {
     expect run_command("--sprouted 17 --seeds 0 --holes 100 --survival 70%").stdout
