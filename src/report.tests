@@ -92,23 +92,51 @@ fn read_steps(steps: Str) -> Reading {
   reading
 }
 
+// Returns the seeds that each gap gets outright, and the most that it gets if the seed lasts.
+table read_gap_step(step: Str) -> (Int, Int) {
+  "3 seeds in each"                     => (3, 3)
+  "2 seeds in each, then a third while the seed lasts" => (2, 3)
+  "2 seeds in each"                     => (2, 2)
+  "1 seed in each, then a second while the seed lasts" => (1, 2)
+  "1 seed in each"                      => (1, 1)
+  "1 seed in each while the seed lasts" => (0, 1)
+  else                                  => panic("the household doesn't know this step")
+}
+
+// Returns the fewest and the most gaps that a line is for.
+fn read_gap_range(range: Str) -> (Int, Int) {
+  ends = numbers_in(range)
+  (ends[0], ends[ends.size - 1])
+}
+
 // Returns the seed that goes into the gaps, which is more than was held back if the line asks it.
 fn Reading.sown_in_gaps(self, gaps: Int) -> Int {
   matching = @gap_lines.filter(line => {
-    ends = numbers_in(line[0])
-    ends[0] <= gaps <= ends[ends.size - 1]
+    (fewest, most) = read_gap_range(line[0])
+    fewest <= gaps <= most
   })
 
   [line] = matching else panic("just one line should have this number of gaps")
-  (outright, if_it_lasts) = match line[1] {
-    "3 seeds in each" => (3, 3)
-    "2 seeds in each, then a third while the seed lasts" => (2, 3)
-    "1 seed in each, then a second while the seed lasts" => (1, 2)
-    "1 seed in each while the seed lasts" => (0, 1)
-    else => panic("the household doesn't know this step")
-  }
-
+  (outright, if_it_lasts) = read_gap_step(line[1])
   max(outright * gaps, min(if_it_lasts * gaps, @held_back))
+}
+
+test "a line offers a further seed just when some number of its gaps would get one" {
+  holes = each(1..13)
+  for jar in 1..=6 * holes + 1 {
+    for plan in plans.candidates(jar, holes) {
+      for line in read_steps(instructions.text(plan, jar)).gap_lines {
+        (fewest, most) = read_gap_range(line[0])
+        (outright, if_it_lasts) = read_gap_step(line[1])
+        var gets_one = false
+        for gaps in fewest..=most {
+          if plan.refill(gaps).seeds > outright * gaps { gets_one = true }
+        }
+
+        expect (if_it_lasts > outright) == gets_one
+      }
+    }
+  }
 }
 
 fn expect_a_plan_to_follow(situation: Situation) {
