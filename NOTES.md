@@ -34,6 +34,8 @@ None.
   and otherwise like "2, then up to 5 per gap".
 - The gaps are counted just once, after the first sowing's losses. A hole that's filled by then
   stays filled.
+- A line in the list of gaps offers a further seed only if one is left over for some number of gaps
+  in its range.
 - The later sowing goes into the gaps even if enough holes are filled already.
 - Odds and averages are compared as they're shown, to one decimal place, with a half rounded up. Of
   plans with equal odds, even poor ones, the one that uses the least seed on average wins, and then

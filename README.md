@@ -68,7 +68,8 @@ Proved for every input that gets an answer:
   The odds of filling gaps count on just the seed that was held back.
 - **The gaps.** Each possible number of gaps is in just one range of the list. What a range asks for
   outright never needs more seed than was held back, and anything more is worded "while the seed
-  lasts". Setting each range beside its words is only tested.
+  lasts". A range offers that further seed just when some number of its gaps would get one. Setting
+  each range beside its words is only tested.
 - **A hole counts once.** Wherever the odds of enough are worked out, the holes that are already
   filled and those that are still to be tried add up to the field. A hole is one try however many
   seeds it has. In a plan's last or only sowing, the chance given to it is that of at least one

@@ -106,18 +106,22 @@ fn gap_range(band: Band) -> Text {
 
 fn refill_step(band: Band) -> Text {
   // The only seeds that are asked for outright are those that the band has for every gap.
-  claim if band.seeds_each == 0 {
+  claim if band.seeds_each == 0 and band.offers_more {
     result == "1 seed in each while the seed lasts"
   } else {
     result.starts_with("{band.seeds_each.with_noun("seed")} in each")
   }
 
-  claim result.ends_with(if band.seeds_each < 3 { " while the seed lasts" } else { " in each" })
+  claim result.ends_with(if band.offers_more { " while the seed lasts" } else { " in each" })
 
-  match band.seeds_each {
-    0 => "1 seed in each while the seed lasts"
-    1 => "1 seed in each, then a second while the seed lasts"
-    2 => "2 seeds in each, then a third while the seed lasts"
-    else => "{band.seeds_each} seeds in each"
-  }
+  outright = "{band.seeds_each.with_noun("seed")} in each"
+  if not band.offers_more { return outright }
+  if band.seeds_each == 0 { return "1 seed in each while the seed lasts" }
+  "{outright}, then a {ordinal(band.seeds_each + 1)} while the seed lasts"
+}
+
+table ordinal(seed: Int) -> Str {
+  2    => "second"
+  3    => "third"
+  else => panic("a further seed follows the first, and is within the limit")
 }

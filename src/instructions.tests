@@ -17,7 +17,7 @@ test "a small reserve has a line for each depth of sowing" {
     - Hold back 6 seeds for the gaps.
     - Once the seedlings are established, count the holes that have none, and sow those:
         1 to 2 gaps   3 seeds in each
-        3 gaps        2 seeds in each, then a third while the seed lasts
+        3 gaps        2 seeds in each
         4 to 6 gaps   1 seed in each, then a second while the seed lasts
         7 to 10 gaps  1 seed in each while the seed lasts
     """

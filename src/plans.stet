@@ -41,9 +41,9 @@ pub fn Plan.refill(self, gaps: Size) -> Sowing {
   Sowing { holes: gaps, seeds: min(@held_back, max_per_hole * gaps) }
 }
 
-// With a number of gaps in this range, each gap gets `seeds_each`. Unless that's already three,
-// what remains adds one more seed to as many gaps as it can.
-pub data Band { fewest_gaps: Int, most_gaps: Int, seeds_each: SeedsEach }
+// With a number of gaps in this range, each gap gets `seeds_each`. If the band offers more, what
+// remains adds one more seed to as many gaps as it can.
+pub data Band { fewest_gaps: Int, most_gaps: Int, seeds_each: SeedsEach, offers_more: Bool }
 
 pub type SeedsEach = Int where 0 <= it <= max_per_hole
 
@@ -53,6 +53,13 @@ pub fn Plan.bands(self) -> List<Band> {
     every gaps in band.fewest_gaps..=band.most_gaps {
       band.seeds_each * gaps <= @held_back
         and (band.seeds_each == 3 or (band.seeds_each + 1) * gaps > @held_back)
+    }
+  }
+
+  // A further seed is offered just when some number of gaps in the range would get one.
+  claim every band in result {
+    band.offers_more == any gaps in band.fewest_gaps..=band.most_gaps {
+      min(@held_back, 3 * gaps) > band.seeds_each * gaps
     }
   }
 
@@ -72,7 +79,12 @@ pub fn Plan.bands(self) -> List<Band> {
       min(@held_back / seeds_each, @first.holes)
     }
 
-    if fewest_gaps <= most_gaps { bands.push(Band { fewest_gaps, most_gaps, seeds_each }) }
+    if fewest_gaps <= most_gaps {
+      // The fewest gaps leave the most seed over.
+      offers_more = seeds_each < max_per_hole and seeds_each * fewest_gaps < @held_back
+      bands.push(Band { fewest_gaps, most_gaps, seeds_each, offers_more })
+    }
+
     fewest_gaps = most_gaps + 1
   }
 
