@@ -157,3 +157,15 @@ test "refuses counts that can't be right" with scenarios {
     }
   })
 }
+
+// The jar is empty, so that a field that's let through is answered at once.
+test "refuses more than a million holes, or a thousand seeds tested" with scenarios {
+  with_tool(() => {
+    expect run_command("--sprouted 17 --seeds 0 --holes 1000001 --survival 70%")
+      == refusal("--holes must be 1 to 1000000")
+    for tested in [1001, 10_000] {
+      expect run_command("--sprouted 900 --tested {tested} --seeds 30 --holes 10 --survival 75%")
+        == refusal("--tested must be 1 to 1000")
+    }
+  })
+}
