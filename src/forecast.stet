@@ -35,6 +35,9 @@ pub fn forecast(plan: Plan, quality: Quality, survival: Chance, enough: Size) ->
     belief == quality and seeds >= plan.first.seeds + plan.held_back
   }
 
+  // The time and the memory grow with these seeds, which are limited however full the jar is.
+  claim before quadrature.nodes(_, seeds) { seeds <= 6_000_000 }
+
   var average = Forecast.zero()
   for node in quadrature.nodes(quality, plan.seeds_needed()) {
     average.add(node.weight, season(plan, node.rate * survival, enough))

@@ -26,6 +26,14 @@ test "survival reads as none or all only if it is" (drawn: binomial.Chance) {
   expect summary.contains(" where 100% ") == (survival == 1.0)
 }
 
+test "the range for the jar's rate has two different ends" (cloth: SproutTest) {
+  // The range is narrowest when the seeds all did the same.
+  summary = test_summary(SproutTest { ..cloth, sprouted: each(cloth.sprouted, 0, cloth.tested) })
+  (_, range) = summary.cut_text(" is between ")
+  (low, high) = (range else panic("the summary has a range")).trim_suffix(".").cut_text(" and ")
+  expect high is some(odds) and read_odds(low) < read_odds(odds)
+}
+
 fn plan_names(jar: Size) -> Text {
   plans.candidates(jar, 10).map(plan => plan_name(plan)).join("; ")
 }
