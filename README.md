@@ -40,15 +40,14 @@ Odds of at least 80 filled holes: 99.5%.
 | Option | What it is |
 |-|-|
 | `--sprouted N` | how many seeds sprouted in the test |
-| `--tested N` | how many were tested, 20 unless given |
+| `--tested N` | how many were tested, 20 unless given, and at most 1,000 |
 | `--seeds N` | how many are left in the jar, not counting the tested ones |
-| `--holes N` | how many planting holes there are |
+| `--holes N` | how many planting holes there are, at most 1,000,000 |
 | `--survival CHANCE` | the chance that a sprout survives outdoors, as `70%` or `0.7` |
 | `--enough N` | how many filled holes are enough, 80% of the holes unless given |
 
 A wrong option exits with 2. After a test of 20 seeds, a field of 10,000 holes takes under a second,
-and one of a million about a minute. A test of many thousands of seeds can make a large field
-much slower.
+and one of a million about a minute.
 
 ## What the odds mean
 The jar has one sprouting rate, which the test only hints at. The odds are worked out for the whole
@@ -102,7 +101,6 @@ Only tested:
   the wording. One test reads reports as a household would, and follows them for every number of
   gaps.
 - That the command ends with an answer. The largest field that's tested in full has 100,000 holes.
-  There's no limit on the field, and a vast one can run out of time or memory.
 
 Checked on every run:
 - The options are in range, or the command exits with 2.

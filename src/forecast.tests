@@ -93,11 +93,13 @@ test "a field of 100 holes matches exact fractions" {
 }
 
 test "three seedlings in one hole don't make up for an empty one" {
-  // One hole gets three seeds, and so does the other. Sure seed would give six seedlings.
+  // One hole gets three seeds, and so does the other. Seed this good nearly always gives six
+  // seedlings.
   three_each = plans.candidates(6, 2)[4]
-  sure = forecast(three_each, quality_after(1 << 50, 1 << 50), 1.0, 3)
-  expect is_close(sure.mean_filled, 2.0)
-  expect sure.chance_of_enough == 0.0
+  actual = forecast(three_each, quality_after(1000, 1000), 1.0, 3)
+  all_three_fail = (1.0 / 1002.0) * (2.0 / 1003.0) * (3.0 / 1004.0)
+  expect is_close(actual.mean_filled, 2.0 * (1.0 - all_three_fail))
+  expect actual.chance_of_enough == 0.0
 }
 
 // If each hole had its own quality, the chance would be (21 / 22)^holes, which soon vanishes.

@@ -13,12 +13,14 @@ data Options {
   seeds: Size,          // how many seeds are left in the jar
   holes: Holes,         // how many planting holes there are
   survival: Survival,   // the chance that a sprout survives outdoors, as in 70% or 0.7
-  enough: Holes?,       // how many filled holes are enough, or else 80% of them
+  enough: Enough?,      // how many filled holes are enough, or else 80% of them
 }
   where sprouted <= tested, "--sprouted is more than --tested",
     (enough else holes) <= holes, "--enough is more than --holes"
 
 Options is cli.Cli { survival as "--survival CHANCE" }
+
+type Enough = Int where 1 <= it <= 1 << 56  // This is any Size but 0. Its limit is --holes.
 
 data Survival { chance: Chance }
 
@@ -60,6 +62,16 @@ fn Options.situation(self) -> Situation {
   }
 }
 
+// For a count that's too long for an Int, cli would say only that it's out of range.
+fn naming_the_limit(take error: cli.Error) -> cli.Error {
+  if error.reason is not :invalid { return error }
+  match "{error.name}" {
+    "--holes" => cli.invalid("seeds", "--holes must be 1 to {plans.max_holes}")
+    "--tested" => cli.invalid("seeds", "--tested must be 1 to {quality.max_tested}")
+    else => error
+  }
+}
+
 fn main() -> u8 {
   // Unless the options are refused, it prints the report for the numbers that were entered.
   claim if cli.read never failed {
@@ -68,7 +80,7 @@ fn main() -> u8 {
     }
   }
 
-  options = cli.read<Options>("seeds") catch e { return cli.report(e) }
+  options = cli.read<Options>("seeds") catch e { return cli.report(naming_the_limit(e)) }
   Console.print(report.report(options.situation()))
   0
 }

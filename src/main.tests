@@ -144,13 +144,17 @@ test "refuses counts that can't be right" with scenarios {
         "--sprouted 9 --seeds 9 --holes 5 --enough 0",
         "--enough must be at least 1, and not too large",
       ),
-      (
-        "--sprouted 0 --tested 0 --seeds 9 --holes 5",
-        "--tested must be at least 1, and not too large",
-      ),
+      ("--sprouted 0 --tested 0 --seeds 9 --holes 5", "--tested must be 1 to 1000"),
       ("--sprouted 9 --seeds -1 --holes 5", "--seeds must be at least 0, and not too large"),
-      ("--sprouted 9 --seeds 9 --holes 0", "--holes must be at least 1, and not too large"),
+      ("--sprouted 9 --seeds 9 --holes 0", "--holes must be 1 to 1000000"),
       ("--sprouted 9 --seeds 9 --holes 5 --enough 6", "--enough is more than --holes"),
+      ("--sprouted 9 --seeds 9 --holes 5 --enough 2000000", "--enough is more than --holes"),
+      ("--sprouted 9 --seeds 9 --holes 99999999999999999999", "--holes must be 1 to 1000000"),
+      (
+        "--sprouted 9 --tested 99999999999999999999 --seeds 9 --holes 5",
+        "--tested must be 1 to 1000",
+      ),
+      ("--sprouted 9 --seeds 9 --holes ten", "--holes has to be an integer"),
       ("--sprouted 9 --seeds 9", "--holes is needed"),
     ] {
       expect run_command("{options} --survival 70%") == refusal(message)
@@ -167,5 +171,32 @@ test "refuses more than a million holes, or a thousand seeds tested" with scenar
       expect run_command("--sprouted 900 --tested {tested} --seeds 30 --holes 10 --survival 75%")
         == refusal("--tested must be 1 to 1000")
     }
+  })
+}
+
+test "accepts the largest field and the largest test" with scenarios {
+  with_tool(() => {
+    expect run_command("--sprouted 1000 --tested 1000 --seeds 0 --holes 1000000 --survival 75%")
+      == CommandResult {
+        stdout: """
+          Test: 1,000 of 1,000 seeds sprouted.
+          The chance that a seed from the jar sprouts is 99.9%.
+          Nine times in ten, the jar's true rate is between 99.7% and over 99.9%.
+
+          Field: 1,000,000 holes, where 75% of sprouts survive.
+          Jar: 0 seeds.
+          Enough: 800,000 filled holes.
+
+          The jar is empty, so there's nothing to sow.
+
+          """,
+      }
+  })
+}
+
+test "a repeated option takes its last value" with scenarios {
+  with_tool(() => {
+    expect run_command("--holes 2000000 {field} --survival 10% --survival 70%")
+      == CommandResult { stdout: "{usual_report}\n" }
   })
 }

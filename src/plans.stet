@@ -2,8 +2,9 @@
 // counted in whole seeds, and nothing depends on chance.
 
 pub const max_per_hole = 3
+pub const max_holes = 1_000_000
 
-pub type Holes = Int where 1 <= it <= 1 << 56  // This is any Size but 0.
+pub type Holes = Int where 1 <= it <= max_holes
 
 // Some holes that each get the same number of seeds.
 pub data Group { holes: Size, seeds_each: Size }
@@ -26,7 +27,8 @@ pub fn Sowing.groups(self) -> (Group, Group) {
 }
 
 pub type Plan { pub readonly first: Sowing, pub readonly held_back: Size }
-  claim @first.holes >= 1
+  claim 1 <= @first.holes <= max_holes
+  claim @held_back <= max_per_hole * @first.holes
   // Seed is held back only after every hole has had the same number.
   claim @held_back == 0 or @first.seeds % @first.holes == 0
 

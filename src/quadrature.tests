@@ -29,8 +29,9 @@ test "the chance that every seed sprouts is exact" (sprouted: u8, failed: u8, se
 }
 
 test "it's exact for tests of any size" {
-  sprouted = each(0, 20, 1_000_000, 1 << 55)
-  failed = each(1, 1_000_000, 1 << 55)
+  tested = each(21, 500, 1000)
+  sprouted = each(0, 20, tested / 2, tested - 1, tested)
+  failed = tested - sprouted
   seeds = each(0, 1, 2, 1000)
   expect is_close(
     average_power(sprouted, failed, seeds),

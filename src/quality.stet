@@ -1,7 +1,9 @@
 // What a sprouting test says about the jar's sprouting rate.
 import ./binomial { Chance, Tries }
 
-pub type Tested = Int where 1 <= it <= 1 << 56  // This is any Size but 0.
+pub const max_tested = 1000
+
+pub type Tested = Int where 1 <= it <= max_tested
 
 pub data SproutTest { sprouted: Size, tested: Tested } where sprouted <= tested
 
@@ -9,6 +11,7 @@ pub data SproutTest { sprouted: Size, tested: Tested } where sprouted <= tested
 // that a seed sprouts, or that it fails.
 pub type Quality { pub readonly sprouting: Int, pub readonly failing: Int }
   claim @sprouting >= 1 and @failing >= 1
+  claim @sprouting + @failing <= max_tested + 2
 
 // Takes every sprouting rate to be equally likely before the test.
 pub fn Quality.after(cloth: SproutTest) -> Quality {
@@ -20,16 +23,14 @@ pub fn Quality.after(cloth: SproutTest) -> Quality {
 
 // Returns the chance that the next seed from the jar sprouts.
 pub fn Quality.mean(self) -> F64 {
-  // After a far larger test than this, a float can't hold the doubt, and only the wording keeps it.
-  claim if @sprouting + @failing <= 1_000_000_000_000 { 0.0 < result < 1.0 }
+  claim 0.0 < result < 1.0
 
   F64(@sprouting) / F64(@sprouting + @failing)
 }
 
 // Returns the rate that the jar's true rate is below, with the given chance, to six decimal places.
 pub fn Quality.quantile(self, chance: Chance) -> F64 {
-  // Chebyshev's inequality gives the first bounds. After a huge test they're close enough already,
-  // which spares a sum over billions of outcomes.
+  // Chebyshev's inequality gives the first bounds.
   variance = @mean() * (1.0 - @mean()) / F64(@sprouting + @failing + 1)
   reach = (variance / min(chance, 1.0 - chance)).sqrt()
   var low = max(@mean() - reach, 0.0), high = min(@mean() + reach, 1.0)

@@ -21,7 +21,9 @@ test "swapping sprouted and failed seeds mirrors the range" {
   expect (low + high - 1.0).abs() < 2e-6
 }
 
-test "the largest test leaves almost no doubt about the rate" {
-  huge = quality(each(0, 1 << 55, 1 << 56), 1 << 56)
-  expect (huge.quantile(each(0.05, 0.95)) - huge.mean()).abs() < 1e-6
+test "after the largest perfect test, the chance of a rate below x is x to the 1,001st" {
+  chance = each(0.05, 0.95)
+  expected = chance.pow(1.0 / 1001.0)
+  expect (quality(1000, 1000).quantile(chance) - expected).abs() < 1e-6
+  expect (quality(0, 1000).quantile(1.0 - chance) - (1.0 - expected)).abs() < 1e-6
 }

@@ -12,9 +12,9 @@ expect_line() {
 expect_line '^   1 +100,000 +0 +36\.0% +66,666\.7 +100,000\.0$'
 expect_line '3, then fill gaps +300,000 +50,000 '
 
-largest=72057594037927936
-"$PROGRAM" --sprouted $largest --tested $largest --seeds $largest --holes 100 --survival 1 > out
+largest_jar=72057594037927936
+"$PROGRAM" --sprouted 1000 --tested 1000 --seeds $largest_jar --holes 100 --survival 1 > out
 expect_line '^Odds of at least 80 filled holes: over 99\.9%\.$'
 
-"$PROGRAM" --sprouted 20 --seeds 21 --holes $largest --enough 21 --survival 1 > out
+"$PROGRAM" --sprouted 20 --seeds 21 --holes 1000000 --enough 21 --survival 1 > out
 expect_line '^Odds of at least 21 filled holes: 50\.0%\.$'
