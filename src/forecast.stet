@@ -18,12 +18,12 @@ pub fn forecast(plan: Plan, quality: Quality, survival: Chance, enough: Size) ->
     filled_before >= 0 and filled_before + light.count + heavy.count == plan.first.holes
   }
 
-  // The odds count on just the seed that the plan has, up to three in each gap.
+  // The odds count on just the seed that the plan has, up to its limit in each gap.
   claim before last_sowing(sowing, _, _) {
     if plan.held_back == 0 {
       sowing == plan.first
     } else {
-      sowing.seeds == min(plan.held_back, 3 * sowing.holes)
+      sowing.seeds == min(plan.held_back, plan.gap_limit * sowing.holes)
     }
   }
 
@@ -36,7 +36,7 @@ pub fn forecast(plan: Plan, quality: Quality, survival: Chance, enough: Size) ->
   }
 
   // The time and the memory grow with these seeds, which are limited however full the jar is.
-  claim before quadrature.nodes(_, seeds) { seeds <= 6_000_000 }
+  claim before quadrature.nodes(_, seeds) { seeds <= 9_000_000 }
 
   var average = Forecast.zero()
   for node in quadrature.nodes(quality, plan.seeds_needed()) {
@@ -109,7 +109,7 @@ fn last_sowing(sowing: Sowing, growth: Chance, still_needed: Int) -> Forecast {
 // Each hole is one try, however many seeds it has. It's filled unless all of them fail.
 fn filled_holes(group: Group, growth: Chance) -> Tries {
   claim result.count == group.holes
-  claim if group.seeds_each <= 3 {
+  claim if group.seeds_each <= 6 {
     (result.chance - chance_of_a_first_seedling(group.seeds_each, growth)).abs() <= 1e-14
   }
 
@@ -119,11 +119,17 @@ fn filled_holes(group: Group, growth: Chance) -> Tries {
 // Counts only a hole's first seedling: a seed adds its chance if all those before it have failed.
 spec fn chance_of_a_first_seedling(seeds: Int, growth: F64) -> F64 {
   failure = 1.0 - growth
+  two_fail = failure * failure
+  three_seeds = growth + failure * growth + two_fail * growth
+  fourth = two_fail * failure * growth
   match seeds {
     0 => 0.0
     1 => growth
     2 => growth + failure * growth
-    else => growth + failure * growth + failure * failure * growth
+    3 => three_seeds
+    4 => three_seeds + fourth
+    5 => three_seeds + fourth + failure * fourth
+    else => three_seeds + fourth + failure * fourth + two_fail * fourth
   }
 }
 

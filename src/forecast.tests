@@ -16,19 +16,22 @@ data Season {
   seedlings: List<Int>,  // in each hole
   to_sow: List<Int>,     // the hole for each seed that's still to go in
   held_back: Int,
+  gap_limit: Int,
   seeds_used: Int = 0,
 }
 
-// Goes round the holes up to three times, putting one seed in each while the seeds last.
-fn deal(seeds: Int, holes: List<Int>) -> List<Int> {
-  copy (holes + holes + holes).first_items(seeds)
+// Goes round the holes up to `rounds` times, putting one seed in each while the seeds last.
+fn deal(seeds: Int, holes: List<Int>, rounds: Int) -> List<Int> {
+  var order = List<Int>()
+  for _ in 0..rounds { order.extend(holes) }
+  copy order.first_items(seeds)
 }
 
 // Returns the chance of enough filled holes, the mean number filled, and the mean seed used.
 fn model(take now: Season, survival: F64, enough: Int) -> [F64; 3] {
   if now.to_sow.is_empty() {
     holes = List.filled_by(now.seedlings.size, hole => Int(hole))
-    now.to_sow = deal(now.held_back, holes.filter(hole => now.seedlings[hole] == 0))
+    now.to_sow = deal(now.held_back, holes.filter(hole => now.seedlings[hole] == 0), now.gap_limit)
     now.held_back = 0
   }
 
@@ -50,14 +53,19 @@ fn model(take now: Season, survival: F64, enough: Int) -> [F64; 3] {
   total
 }
 
+fn plans_with_every_limit(jar: Size, holes: Holes) -> List<Plan> {
+  plans.candidates(jar, holes).flat_map(plan => plan.with_each_limit(jar))
+}
+
 fn expect_the_model(cloth: SproutTest, jar: Size, holes: Holes, survival: Chance, enough: Size) {
-  for plan in plans.candidates(jar, holes) {
+  for plan in plans_with_every_limit(jar, holes) {
     start = Season {
       sprouted: cloth.sprouted,
       seen: cloth.tested,
       seedlings: List.filled(holes, 0),
-      to_sow: deal(plan.first.seeds, List.filled_by(holes, hole => Int(hole))),
+      to_sow: deal(plan.first.seeds, List.filled_by(holes, hole => Int(hole)), rounds: 3),
       held_back: plan.held_back,
+      gap_limit: plan.gap_limit,
     }
 
     expected = model(start, survival, enough)
@@ -124,16 +132,30 @@ test "filling the gaps of a large field matches a closed formula" {
   expect is_close(actual.mean_seeds_used, F64(holes) * 3.0)
 }
 
+// In the same way, a hole that can have nine seeds stays empty with chance q^9, which averages
+// 2/11.
+test "three seeds and then six in a large field match a closed formula" {
+  holes = each(1, 30, 2000)
+  three_then_six = plans.candidates(9 * holes, holes)[5].with_each_limit(9 * holes)[3]
+  actual = forecast(three_then_six, quality_after(0, 1), 1.0, holes)
+  var all_filled = 1.0
+  for hole in 1..=holes { all_filled *= F64(9 * hole) / F64(9 * hole + 2) }
+
+  expect is_close(actual.chance_of_enough, all_filled)
+  expect is_close(actual.mean_filled, F64(holes) * 9.0 / 11.0)
+  expect is_close(actual.mean_seeds_used, F64(holes) * (3.0 + 6.0 * 2.0 / 5.0))
+}
+
 // A second model reaches fields where the program starts to leave out what's negligible. It adds
 // one hole at a time, and averages over the rate by another rule, with no shortcuts.
 
 // Returns the chance of each number of filled holes, once the seeds are dealt round them.
-fn chances_of_filled(seeds: Int, holes: Int, growth: F64) -> List<F64> {
+fn chances_of_filled(seeds: Int, holes: Int, rounds: Int, growth: F64) -> List<F64> {
   var chances = List.filled(holes + 1, 0.0)
   chances[0] = 1.0
   for hole in 0..holes {
     var stays_empty = 1.0
-    for round in 0..3 {
+    for round in 0..rounds {
       if round * holes + hole < seeds { stays_empty *= 1.0 - growth }
     }
 
@@ -166,13 +188,18 @@ fn model_by_holes(plan: Plan, cloth: SproutTest, survival: F64, enough: Int) -> 
   for (rate, share) in even_rates(plan.first.seeds + plan.held_back + cloth.tested + 1) {
     weight = share * rate.powi(cloth.sprouted) * (1.0 - rate).powi(cloth.tested - cloth.sprouted)
     total_weight += weight
-    for early, first_chance in chances_of_filled(plan.first.seeds, holes, rate * survival) {
+    for early, first_chance in chances_of_filled(plan.first.seeds, holes, 3, rate * survival) {
       gaps = holes - early
-      for late, later_chance in chances_of_filled(plan.held_back, gaps, rate * survival) {
+      for late, later_chance in chances_of_filled(
+        plan.held_back,
+        gaps,
+        plan.gap_limit,
+        rate * survival,
+      ) {
         chance = weight * first_chance * later_chance
         if early + late >= enough { totals[0] += chance }
         totals[1] += chance * F64(early + late)
-        totals[2] += chance * F64(plan.first.seeds + min(plan.held_back, 3 * gaps))
+        totals[2] += chance * F64(plan.first.seeds + min(plan.held_back, plan.gap_limit * gaps))
       }
     }
   }
@@ -184,7 +211,7 @@ fn model_by_holes(plan: Plan, cloth: SproutTest, survival: F64, enough: Int) -> 
 test "a field of 40 holes matches adding one hole at a time" {
   (sprouted, tested, survival, enough) = each((1, 2, 1.0, 20), (10, 20, 0.6, 32), (20, 20, 0.9, 40))
   cloth = SproutTest { sprouted, tested }
-  for plan in plans.candidates(each(33, 57, 101, 175), 40) {
+  for plan in plans_with_every_limit(each(33, 57, 101, 175, 290), 40) {
     expected = model_by_holes(plan, cloth, survival, enough)
     actual = forecast(plan, Quality.after(cloth), survival, enough)
     expect is_close(actual.chance_of_enough, expected[0])

@@ -1,23 +1,31 @@
 // The ways to divide a jar of seed between the first sowing and the gaps. Everything here is
 // counted in whole seeds, and nothing depends on chance.
 
-pub const max_per_hole = 3
+pub const max_per_hole = 3  // This is for the first sowing.
+pub const max_per_gap = 6
 pub const max_holes = 1_000_000
 
 pub type Holes = Int where 1 <= it <= max_holes
+
+// The most seeds that a plan puts in one gap.
+pub type GapLimit = Int where max_per_hole <= it <= max_per_gap
 
 // Some holes that each get the same number of seeds.
 pub data Group { holes: Size, seeds_each: Size }
 
 // Seeds that are spread over holes as evenly as they can be.
-pub data Sowing { holes: Size, seeds: Size } where seeds <= max_per_hole * holes
+pub data Sowing { holes: Size, seeds: Size } where seeds <= max_per_gap * holes
 
 // Returns the holes that get fewer seeds, and then those that get one more, which may be none.
 pub fn Sowing.groups(self) -> (Group, Group) {
   claim result.0.holes + result.1.holes == @holes
   claim result.0.holes * result.0.seeds_each + result.1.holes * result.1.seeds_each == @seeds
   claim result.1.seeds_each == result.0.seeds_each + 1
-  claim result.0.seeds_each <= 3 and (result.1.seeds_each <= 3 or result.1.holes == 0)
+  claim every limit in 3..=6 {
+    if @seeds <= limit * @holes {
+      result.0.seeds_each <= limit and (result.1.seeds_each <= limit or result.1.holes == 0)
+    }
+  }
 
   (seeds_each, left_over) = if @holes == 0 { (0, 0) } else { (@seeds / @holes, @seeds % @holes) }
   (
@@ -26,9 +34,14 @@ pub fn Sowing.groups(self) -> (Group, Group) {
   )
 }
 
-pub type Plan { pub readonly first: Sowing, pub readonly held_back: Size }
+pub type Plan {
+  pub readonly first: Sowing,
+  pub readonly held_back: Size,
+  pub readonly gap_limit: GapLimit = max_per_hole,
+}
   claim 1 <= @first.holes <= max_holes
-  claim @held_back <= max_per_hole * @first.holes
+  claim @first.seeds <= 3 * @first.holes
+  claim @held_back <= @gap_limit * @first.holes
   // Seed is held back only after every hole has had the same number.
   claim @held_back == 0 or @first.seeds % @first.holes == 0
 
@@ -38,30 +51,31 @@ pub fn Plan.seeds_needed(self) -> Int { @first.seeds + @held_back }
 // Returns the later sowing, once it's known how many holes the first one left empty.
 pub fn Plan.refill(self, gaps: Size) -> Sowing {
   claim result.holes == gaps
-  claim result.seeds == min(@held_back, 3 * gaps)
+  claim result.seeds == min(@held_back, @gap_limit * gaps)
 
-  Sowing { holes: gaps, seeds: min(@held_back, max_per_hole * gaps) }
+  Sowing { holes: gaps, seeds: min(@held_back, @gap_limit * gaps) }
 }
 
 // With a number of gaps in this range, each gap gets `seeds_each`. If the band offers more, what
 // remains adds one more seed to as many gaps as it can.
 pub data Band { fewest_gaps: Int, most_gaps: Int, seeds_each: SeedsEach, offers_more: Bool }
 
-pub type SeedsEach = Int where 0 <= it <= max_per_hole
+pub type SeedsEach = Int where 0 <= it <= max_per_gap
 
 // Restates `refill` as a short list to follow in the field.
 pub fn Plan.bands(self) -> List<Band> {
   claim every band in result {
     every gaps in band.fewest_gaps..=band.most_gaps {
-      band.seeds_each * gaps <= @held_back
-        and (band.seeds_each == 3 or (band.seeds_each + 1) * gaps > @held_back)
+      band.seeds_each <= @gap_limit
+        and band.seeds_each * gaps <= @held_back
+        and (band.seeds_each == @gap_limit or (band.seeds_each + 1) * gaps > @held_back)
     }
   }
 
   // A further seed is offered just when some number of gaps in the range would get one.
   claim every band in result {
     band.offers_more == any gaps in band.fewest_gaps..=band.most_gaps {
-      min(@held_back, 3 * gaps) > band.seeds_each * gaps
+      min(@held_back, @gap_limit * gaps) > band.seeds_each * gaps
     }
   }
 
@@ -74,7 +88,7 @@ pub fn Plan.bands(self) -> List<Band> {
   claim every index in 1..result.size { result[index - 1].most_gaps < result[index].fewest_gaps }
 
   var bands = List<Band>(), fewest_gaps = 1
-  for seeds_each in reverse 0..=max_per_hole {
+  for seeds_each in reverse 0..=@gap_limit {
     most_gaps = if seeds_each == 0 {
       @first.holes
     } else {
@@ -83,7 +97,7 @@ pub fn Plan.bands(self) -> List<Band> {
 
     if fewest_gaps <= most_gaps {
       // The fewest gaps leave the most seed over.
-      offers_more = seeds_each < max_per_hole and seeds_each * fewest_gaps < @held_back
+      offers_more = seeds_each < @gap_limit and seeds_each * fewest_gaps < @held_back
       bands.push(Band { fewest_gaps, most_gaps, seeds_each, offers_more })
     }
 
@@ -93,10 +107,10 @@ pub fn Plan.bands(self) -> List<Band> {
   bands
 }
 
-// Lists the plans to compare, from the lightest first sowing to the heaviest. It's empty if the
-// jar is.
+// Lists the plans to compare, from the lightest first sowing to the heaviest, each with the
+// smallest limit for a gap. It's empty if the jar is.
 pub fn candidates(jar: Size, holes: Holes) -> List<Plan> {
-  claim every plan in result { plan.first.holes == holes }
+  claim every plan in result { plan.first.holes == holes and plan.gap_limit == 3 }
   claim every plan in result { plan.first.seeds + plan.held_back <= jar }
   claim result.is_empty() == (jar == 0)
 
@@ -141,10 +155,39 @@ spec fn is_lighter(plan: Plan, other: Plan) -> Bool {
     or (plan.first.seeds == other.first.seeds and plan.held_back < other.held_back)
 }
 
+// Lists this plan with each limit for a gap, from the smallest. A plan that fills no gaps has only
+// itself.
+pub fn Plan.with_each_limit(self, jar: Size) -> List<Plan> {
+  proved require @first.seeds + @held_back <= jar
+  claim every plan in result {
+    plan.first == @first and plan.first.seeds + plan.held_back <= jar
+  }
+
+  claim if @held_back == 0 { result == [self] } else { result.size == 4 }
+  claim if @held_back > 0 {
+    every index, plan in result {
+      plan.gap_limit == 3 + index
+        and plan.held_back == min(jar - @first.seeds, plan.gap_limit * @first.holes)
+    }
+  }
+
+  if @held_back == 0 { return [self] }
+
+  var plans = List<Plan>()
+  for gap_limit in max_per_hole..=max_per_gap {
+    held_back = min(jar - @first.seeds, gap_limit * @first.holes)
+    plans.push(Plan { first: @first, held_back, gap_limit })
+  }
+
+  plans
+}
+
 // Whatever comes up, the seeds that go into the ground were all in the jar.
 pub proof fn never_overdraws_the_jar(jar: Size, holes: Holes, gaps: Size) {
-  claim every plan in candidates(jar, holes) {
-    seeds_in(plan.first.groups()) + seeds_in(plan.refill(gaps).groups()) <= jar
+  claim every candidate in candidates(jar, holes) {
+    every plan in candidate.with_each_limit(jar) {
+      seeds_in(plan.first.groups()) + seeds_in(plan.refill(gaps).groups()) <= jar
+    }
   }
 }
 

@@ -33,9 +33,34 @@ test "the gaps share what was held back, up to three each" {
   expect plan.refill(10) == Sowing { holes: 10, seeds: 15 }
 }
 
+// Returns each limit for one of the plans in ten holes, and the seed that it holds back.
+fn reserves(jar: Size, position: Size) -> List<(Int, Int)> {
+  candidates(jar, 10)[position]
+    .with_each_limit(jar)
+    .map(plan => (Int(plan.gap_limit), Int(plan.held_back)))
+}
+
+test "each limit holds back what's left, up to that limit for each hole" {
+  expect reserves(jar: 1000, position: 5) == [(3, 30), (4, 40), (5, 50), (6, 60)]
+  expect reserves(jar: 65, position: 3) == [(3, 30), (4, 40), (5, 45), (6, 45)]
+  expect reserves(jar: 11, position: 1) == [(3, 1), (4, 1), (5, 1), (6, 1)]
+}
+
+test "a plan that fills no gaps has no other limits" {
+  expect reserves(jar: 1000, position: 0) == [(3, 0)]
+  expect reserves(jar: 25, position: 4) == [(3, 0)]
+}
+
+test "with a higher limit, the same seed goes deeper into a few gaps" {
+  up_to_five = candidates(25, 10)[1].with_each_limit(25)[2]
+  expect up_to_five.refill(2) == Sowing { holes: 2, seeds: 10 }
+  expect up_to_five.refill(4) == Sowing { holes: 4, seeds: 15 }
+}
+
 test "exactly one band has each number of gaps, and it agrees with the later sowing" {
   holes = each(1..9)
-  for plan in candidates(each(1..50), holes) {
+  jar = each(1..75)
+  for plan in candidates(jar, holes).flat_map(plan => plan.with_each_limit(jar)) {
     for gaps in 1..=holes {
       matching = plan.bands().filter(band => band.fewest_gaps <= gaps <= band.most_gaps)
       expect matching.map(band => band.seeds_each) == [plan.refill(gaps).groups().0.seeds_each]
