@@ -123,5 +123,8 @@ fn refill_step(band: Band) -> Text {
 table ordinal(seed: Int) -> Str {
   2    => "second"
   3    => "third"
+  4    => "fourth"
+  5    => "fifth"
+  6    => "sixth"
   else => panic("a further seed follows the first, and is within the limit")
 }

@@ -23,6 +23,19 @@ test "a small reserve has a line for each depth of sowing" {
     """
 }
 
+test "the list of gaps starts from the limit" {
+  up_to_six = plans.candidates(430, 100)[5].with_each_limit(430)[3]
+  expect text(up_to_six, 430).ends_with("""
+    and sow those:
+        1 to 21 gaps    6 seeds in each
+        22 to 26 gaps   5 seeds in each, then a sixth while the seed lasts
+        27 to 32 gaps   4 seeds in each, then a fifth while the seed lasts
+        33 to 43 gaps   3 seeds in each, then a fourth while the seed lasts
+        44 to 65 gaps   2 seeds in each, then a third while the seed lasts
+        66 to 100 gaps  1 seed in each, then a second while the seed lasts
+    """)
+}
+
 test "seed that no gap could take is spare" {
   expect heaviest(100)
     .ends_with("1 to 10 gaps  3 seeds in each\n- That leaves at least 40 seeds to spare.")

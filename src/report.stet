@@ -98,6 +98,9 @@ fn row_cells(row: Outlook, is_marked: Bool) -> List<Text> {
   claim result.size == 7 and (result[0] == ">") == is_marked and result[4] == row.odds.text()
   claim result[2] == row.plan.first.seeds.with_commas()
   claim result[3] == row.plan.held_back.with_commas()
+  claim result[1] == plan_name(row.plan)
+  claim result[5] == with_one_decimal(row.filled_tenths)
+  claim result[6] == with_one_decimal(row.used_tenths)
 
   [
     if is_marked { ">" } else { "" },
@@ -111,12 +114,21 @@ fn row_cells(row: Outlook, is_marked: Bool) -> List<Text> {
 }
 
 fn plan_name(plan: Plan) -> Text {
+  // A plan that fills gaps is named for its own limit.
+  claim if plan.held_back > 0 {
+    result.ends_with(
+      if plan.gap_limit == 3 { ", then fill gaps" } else { ", then up to {plan.gap_limit} per gap" }
+    )
+  }
+
   (lighter, heavier) = plan.first.groups()
   if heavier.holes > 0 {
     return "{heavier.seeds_each} in some, {lighter.seeds_each} in the rest"
   }
 
-  if plan.held_back > 0 { "{lighter.seeds_each}, then fill gaps" } else { "{lighter.seeds_each}" }
+  if plan.held_back == 0 { return "{lighter.seeds_each}" }
+  if plan.gap_limit == plans.max_per_hole { return "{lighter.seeds_each}, then fill gaps" }
+  "{lighter.seeds_each}, then up to {plan.gap_limit} per gap"
 }
 
 fn with_one_decimal(tenths: Int) -> Text { "{(tenths / 10).with_commas()}.{tenths % 10}" }

@@ -45,6 +45,15 @@ test plan_names {
   31 => "1; 1, then fill gaps; 2; 2, then fill gaps; 3; 3, then fill gaps"
 }
 
+test "a plan's name gives its limit for a gap, unless that's three" {
+  expect plans.candidates(31, 10)[3].with_each_limit(31).map(plan => plan_name(plan)) == [
+    "2, then fill gaps",
+    "2, then up to 4 per gap",
+    "2, then up to 5 per gap",
+    "2, then up to 6 per gap",
+  ]
+}
+
 // What follows reads a report as a household would, from its words alone.
 
 // Returns the whole numbers in some words, so that "1 to 1,200 gaps" gives 1 and 1200.
@@ -102,6 +111,12 @@ fn read_steps(steps: Str) -> Reading {
 
 // Returns the seeds that each gap gets outright, and the most that it gets if the seed lasts.
 table read_gap_step(step: Str) -> (Int, Int) {
+  "6 seeds in each"                     => (6, 6)
+  "5 seeds in each, then a sixth while the seed lasts" => (5, 6)
+  "5 seeds in each"                     => (5, 5)
+  "4 seeds in each, then a fifth while the seed lasts" => (4, 5)
+  "4 seeds in each"                     => (4, 4)
+  "3 seeds in each, then a fourth while the seed lasts" => (3, 4)
   "3 seeds in each"                     => (3, 3)
   "2 seeds in each, then a third while the seed lasts" => (2, 3)
   "2 seeds in each"                     => (2, 2)
@@ -131,8 +146,8 @@ fn Reading.sown_in_gaps(self, gaps: Int) -> Int {
 
 test "a line offers a further seed just when some number of its gaps would get one" {
   holes = each(1..13)
-  for jar in 1..=6 * holes + 1 {
-    for plan in plans.candidates(jar, holes) {
+  for jar in 1..=9 * holes + 1 {
+    for plan in plans.candidates(jar, holes).flat_map(plan => plan.with_each_limit(jar)) {
       for line in read_steps(instructions.text(plan, jar)).gap_lines {
         (fewest, most) = read_gap_range(line[0])
         (outright, if_it_lasts) = read_gap_step(line[1])
