@@ -25,7 +25,11 @@ pub fn default_enough(holes: Holes) -> Holes {
 pub fn compare(situation: Situation) -> List<Outlook> {
   claim every row in result { row.plan.first.seeds + row.plan.held_back <= situation.jar }
   claim result.is_empty() == (situation.jar == 0)
-  claim result.map(row => row.plan) == plans.candidates(situation.jar, situation.holes)
+  claim result.size == plans.candidates(situation.jar, situation.holes).size
+  claim every index, plan in plans.candidates(situation.jar, situation.holes) {
+    result[index] == with_best_limit(situation, plan)
+  }
+
   claim every row in result { row.plan.first.holes == situation.holes }
   claim every row in result { row == outlook(situation, row.plan) }
 
@@ -34,7 +38,35 @@ pub fn compare(situation: Situation) -> List<Outlook> {
     (row.odds is :impossible) == (situation.jar < situation.enough or situation.survival == 0.0)
   }
 
-  plans.candidates(situation.jar, situation.holes).map(plan => outlook(situation, plan))
+  plans.candidates(situation.jar, situation.holes).map(plan => with_best_limit(situation, plan))
+}
+
+// Chooses a plan's limit for a gap by the same rule that chooses among the rows.
+fn with_best_limit(situation: Situation, plan: Plan) -> Outlook {
+  proved require plan.first.seeds + plan.held_back <= situation.jar
+  claim plan.with_each_limit(situation.jar).has(result.plan)
+  claim result == outlook(situation, result.plan)
+
+  // No other limit shows better odds, or with the same odds does better by the averages.
+  claim every other in plan.with_each_limit(situation.jar) {
+    not shows_better(outlook(situation, other), result)
+  }
+
+  // A limit is never higher than its figures call for.
+  claim every other in plan.with_each_limit(situation.jar) {
+    if other.gap_limit < result.plan.gap_limit { shows_better(result, outlook(situation, other)) }
+  }
+
+  outlooks = plan.with_each_limit(situation.jar).map(limited => outlook(situation, limited))
+  outlooks[choose(outlooks)]
+}
+
+spec fn shows_better(row: Outlook, other: Outlook) -> Bool {
+  row.odds.rank() > other.odds.rank()
+    or (row.odds == other.odds
+      and row.is_out_of_reach()
+      and row.filled_tenths > other.filled_tenths)
+    or (is_as_good_for_the_field(row, other) and row.used_tenths < other.used_tenths)
 }
 
 fn outlook(situation: Situation, plan: Plan) -> Outlook {
@@ -89,7 +121,7 @@ pub fn Outlook.is_out_of_reach(self) -> Bool {
   @odds.rank() <= 0
 }
 
-// Returns the position of the plan to recommend.
+// Returns the position of the best plan.
 pub fn choose(rows: [Outlook]) -> Size {
   require not rows.is_empty()
   claim result < rows.size

@@ -22,7 +22,7 @@ test "scarce seed is held back for the gaps" {
 }
 
 test "poor seed is sown thickly when there's plenty" {
-  expect chosen(situation(sprouted: 6, jar: 1000, survival: 0.7)) == (300, 300)
+  expect chosen(situation(sprouted: 6, jar: 1000, survival: 0.7)) == (300, 600)
 }
 
 test "good seed isn't spent on odds that are no better" {
@@ -33,7 +33,17 @@ test "good seed isn't spent on odds that are no better" {
 test "when enough is out of reach, the plan fills the most holes" {
   case = situation(sprouted: 2, jar: 1000, survival: 0.2)
   expect compare(case).all(row => row.odds == :about(0))
-  expect chosen(case) == (300, 300)
+  expect chosen(case) == (300, 600)
+}
+
+// Returns the limit of each row that fills gaps.
+fn limits(case: Situation) -> List<Int> {
+  compare(case).filter(row => row.plan.held_back > 0).map(row => Int(row.plan.gap_limit))
+}
+
+test "limits that can't be told apart go to the smallest" {
+  expect limits(situation(sprouted: 10, jar: 103, survival: 0.4)) == [3]
+  expect limits(situation(sprouted: 10, jar: 110, survival: 0.4)) == [3]
 }
 
 test "a full tie goes to the plan that's listed first" {

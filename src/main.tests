@@ -45,6 +45,152 @@ test "prints the whole report" with scenarios {
   })
 }
 
+test "a full jar and poor growth put up to six seeds in a gap" with scenarios {
+  with_tool(() => {
+    expected = """
+      Test: 14 of 20 seeds sprouted.
+      The chance that a seed from the jar sprouts is 68.2%.
+      Nine times in ten, the jar's true rate is between 51.3% and 83.2%.
+
+      Field: 50 holes, where 30% of sprouts survive.
+      Jar: 300 seeds.
+      Enough: 40 filled holes.
+
+                                   Sown  Held     Odds of       Average    Average
+         Seeds in each hole       first  back      enough  holes filled  seed used
+         1                           50     0  under 0.1%          10.2       50.0
+         1, then up to 6 per gap     50   250       53.9%          39.4      285.5
+         2                          100     0  under 0.1%          18.3      100.0
+         2, then up to 6 per gap    100   200       71.8%          41.3      284.4
+         3                          150     0  under 0.1%          24.7      150.0
+      >  3, then up to 6 per gap    150   150       79.6%          42.5      290.0
+
+      Plan
+      - Sow 3 seeds per hole in 50 holes.
+      - Hold back 150 seeds for the gaps.
+      - Once the seedlings are established, count the holes that have none, and sow those:
+          1 to 25 gaps   6 seeds in each
+          26 to 30 gaps  5 seeds in each, then a sixth while the seed lasts
+          31 to 37 gaps  4 seeds in each, then a fifth while the seed lasts
+          38 to 50 gaps  3 seeds in each, then a fourth while the seed lasts
+
+      Odds of at least 40 filled holes: 79.6%.
+
+      """
+    expect run_command("--sprouted 14 --seeds 300 --holes 50 --survival 30%")
+      == CommandResult { stdout: expected }
+  })
+}
+
+test "each row has its own limit, and the list of gaps has the chosen row's" with scenarios {
+  with_tool(() => {
+    expected = """
+      Test: 12 of 20 seeds sprouted.
+      The chance that a seed from the jar sprouts is 59.1%.
+      Nine times in ten, the jar's true rate is between 41.7% and 75.5%.
+
+      Field: 20 holes, where 50% of sprouts survive.
+      Jar: 80 seeds.
+      Enough: 16 filled holes.
+
+                                   Sown  Held     Odds of       Average    Average
+         Seeds in each hole       first  back      enough  holes filled  seed used
+         1                           20     0  under 0.1%           5.9       20.0
+         1, then up to 6 per gap     20    60       69.3%          16.5       79.8
+         2                           40     0        1.6%          10.0       40.0
+      >  2, then up to 5 per gap     40    40       77.2%          17.1       78.3
+         3                           60     0       16.2%          12.9       60.0
+         3, then up to 4 per gap     60    20       74.7%          16.9       78.9
+
+      Plan
+      - Sow 2 seeds per hole in 20 holes.
+      - Hold back 40 seeds for the gaps.
+      - Once the seedlings are established, count the holes that have none, and sow those:
+          1 to 8 gaps    5 seeds in each
+          9 to 10 gaps   4 seeds in each, then a fifth while the seed lasts
+          11 to 13 gaps  3 seeds in each, then a fourth while the seed lasts
+          14 to 20 gaps  2 seeds in each, then a third while the seed lasts
+
+      Odds of at least 16 filled holes: 77.2%.
+
+      """
+    expect run_command("--sprouted 12 --seeds 80 --holes 20 --survival 50%")
+      == CommandResult { stdout: expected }
+  })
+}
+
+test "no more than three go in a gap where three do as well" with scenarios {
+  with_tool(() => {
+    expected = """
+      Test: 17 of 20 seeds sprouted.
+      The chance that a seed from the jar sprouts is 81.8%.
+      Nine times in ten, the jar's true rate is between 67.1% and 93.2%.
+
+      Field: 20 holes, where 70% of sprouts survive.
+      Jar: 200 seeds.
+      Enough: 16 filled holes.
+
+                                   Sown  Held     Odds of       Average    Average
+         Seeds in each hole       first  back      enough  holes filled  seed used
+         1                           20     0        4.5%          11.5       20.0
+         1, then up to 4 per gap     20    80  over 99.9%          19.7       54.2
+         2                           40     0       68.3%          16.3       40.0
+      >  2, then fill gaps           40    60  over 99.9%          19.7       51.1
+         3                           60     0       96.1%          18.4       60.0
+         3, then fill gaps           60    60  over 99.9%          19.8       64.9
+
+      Plan
+      - Sow 2 seeds per hole in 20 holes.
+      - Hold back 60 seeds for the gaps.
+      - Once the seedlings are established, count the holes that have none, and sow those:
+          1 to 20 gaps  3 seeds in each
+      - That leaves at least 100 seeds to spare.
+
+      Odds of at least 16 filled holes: over 99.9%.
+
+      """
+    expect run_command("--sprouted 17 --seeds 200 --holes 20 --survival 70%")
+      == CommandResult { stdout: expected }
+  })
+}
+
+test "when the odds round to nothing, the limit is the one that fills the most holes"
+    with scenarios {
+  with_tool(() => {
+    expected = """
+      Test: 1 of 20 seeds sprouted.
+      The chance that a seed from the jar sprouts is 9.1%.
+      Nine times in ten, the jar's true rate is between 1.7% and 20.7%.
+
+      Field: 10 holes, where 10% of sprouts survive.
+      Jar: 100 seeds.
+      Enough: 8 filled holes.
+
+                                   Sown  Held     Odds of       Average    Average
+         Seeds in each hole       first  back      enough  holes filled  seed used
+         1                           10     0  under 0.1%           0.1       10.0
+         1, then up to 6 per gap     10    60  under 0.1%           0.6       69.5
+         2                           20     0  under 0.1%           0.2       20.0
+         2, then up to 6 per gap     20    60  under 0.1%           0.7       78.9
+         3                           30     0  under 0.1%           0.3       30.0
+      >  3, then up to 6 per gap     30    60  under 0.1%           0.8       88.4
+
+      Plan
+      - Sow 3 seeds per hole in 10 holes.
+      - Hold back 60 seeds for the gaps.
+      - Once the seedlings are established, count the holes that have none, and sow those:
+          1 to 10 gaps  6 seeds in each
+      - That leaves at least 10 seeds to spare.
+
+      Odds of at least 8 filled holes: under 0.1%.
+      No plan here is likely to reach that, so this is the one that fills the most holes.
+
+      """
+    expect run_command("--sprouted 1 --seeds 100 --holes 10 --survival 10%")
+      == CommandResult { stdout: expected }
+  })
+}
+
 test "repeats the numbers that were entered, and plans for those" with scenarios {
   with_tool(() => {
     printed = run_command(

@@ -80,6 +80,11 @@ fn read_average(average: Str) -> F64 {
   average.replace(",", "").to_float() else panic("this isn't a number")
 }
 
+// Returns the limit for a gap, from the name of a row that fills gaps.
+fn read_limit(name: Str) -> Int {
+  if name.ends_with(", then fill gaps") { 3 } else { numbers_in(name)[1] }
+}
+
 data Reading {
   sown: Int = 0,
   holes: Int = 0,
@@ -168,7 +173,7 @@ fn expect_a_plan_to_follow(situation: Situation) {
   rows = table.lines()[2..].map(line => cells_in(line))
   marked = rows.filter(row => row[0] == ">")
   expect marked.size == 1
-  [_, _, sown, held_back, odds, _, _] = marked[0] else panic("a marked row has seven cells")
+  [_, name, sown, held_back, odds, _, _] = marked[0] else panic("a marked row has seven cells")
   expect rows.all(row => read_odds(row[row.size - 3]) <= read_odds(odds))
   expect closing.starts_with(
     "Odds of at least {situation.enough.with_noun("filled hole")}: {odds}."
@@ -188,9 +193,11 @@ fn expect_a_plan_to_follow(situation: Situation) {
   expect reading.gap_lines.is_empty() == (reading.held_back == 0)
   if reading.held_back == 0 { return }
 
-  // The odds count on all that was held back, up to three seeds in each gap.
+  // The odds count on all that was held back, up to the limit in the row's name.
+  limit = read_limit(name)
+  expect reading.held_back == min(situation.jar - reading.sown, limit * situation.holes)
   for gaps in 1..=situation.holes {
-    expect reading.sown_in_gaps(gaps) == min(reading.held_back, 3 * gaps)
+    expect reading.sown_in_gaps(gaps) == min(reading.held_back, limit * gaps)
   }
 }
 
@@ -213,14 +220,14 @@ test "the steps and the closing odds are the marked row's, and use the whole jar
 
 test "every jar for a small field gets a plan that can be followed" {
   holes = each(1, 2, 5)
-  for jar in 1..=6 * holes + 2 {
+  for jar in 1..=9 * holes + 2 {
     for sprouted in [0, 10, 20] {
       expect_a_plan_to_follow(of_twenty(sprouted, jar, holes, 0.9))
     }
   }
 }
 
-type Jar = Int where 1 <= it <= 2000  // The largest field here can take 1,536 seeds.
+type Jar = Int where 1 <= it <= 3000  // The largest field here can take 2,304 seeds.
 
 test "any test and any survival get a plan that can be followed" (
   cloth: SproutTest,
@@ -235,7 +242,59 @@ test "any test and any survival get a plan that can be followed" (
   expect_a_plan_to_follow(Situation { cloth, jar, holes, survival, enough })
 }
 
+// Returns what a row's cells say, in an order that makes the best plan the greatest.
+fn read_merit(cells: [Text]) -> (F64, F64, F64) {
+  [.., odds, filled, used] = cells else panic("a row ends with three figures")
+  (
+    read_odds(odds),
+    if read_odds(odds) < 0.1 { read_average(filled) } else { 0.0 },
+    -read_average(used),
+  )
+}
+
+// Returns the cells for a plan's odds and averages, straight from its forecast.
+fn figures(plan: Plan, situation: Situation) -> List<Text> {
+  quality = Quality.after(situation.cloth)
+  expected = forecast.forecast(plan, quality, situation.survival, situation.enough)
+  [
+    Percent.of_chance(expected.chance_of_enough).text(),
+    (expected.mean_filled + 5e-11).to_fixed(1),
+    (expected.mean_seeds_used + 5e-11).to_fixed(1),
+  ]
+}
+
+test "each row has the figures of the limit in its name, and no other limit reads better" {
+  (holes, survival) = (each(1, 4, 20), each(0.01, 0.1, 0.5, 0.95))
+  for sprouted in [1, 12, 20] {
+    for jar in 1..=9 * holes + 1 by holes / 4 + 1 {
+      situation = of_twenty(sprouted, jar, holes, survival)
+      table = report(situation).split_text("\n\n").list()[2]
+      rows = table.lines()[2..].map(line => cells_in(line.trim_prefix(">")))
+      candidates = plans.candidates(jar, holes)
+      expect rows.size == candidates.size
+      for index, plan in candidates {
+        if plan.held_back > 0 { expect_the_best_limit(rows[index], plan, situation) }
+      }
+    }
+  }
+}
+
+fn expect_the_best_limit(row: [Text], candidate: Plan, situation: Situation) {
+  limit = read_limit(row[0])
+  for plan in candidate.with_each_limit(situation.jar) {
+    shown = figures(plan, situation)
+    if plan.gap_limit < limit {
+      expect read_merit(shown) < read_merit(row)
+    } else if plan.gap_limit > limit {
+      expect read_merit(shown) <= read_merit(row)
+    } else {
+      expect row[1..] == ["{plan.first.seeds}", "{plan.held_back}"] + shown
+    }
+  }
+}
+
 test "what's said of the holes that a plan fills is true before they're rounded" {
+  set_time_limit(120s)
   (holes, survival) = (each(2, 6, 30), each(0.01, 0.05, 0.35))
   for sprouted in 0..=5 {
     for jar in 1..=6 * holes {
