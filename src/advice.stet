@@ -1,4 +1,5 @@
 // Compares the plans for a household, and chooses one.
+import parallel
 import ./binomial { Chance }
 import ./forecast
 import ./percent { Percent }
@@ -57,7 +58,8 @@ fn with_best_limit(situation: Situation, plan: Plan) -> Outlook {
     if other.gap_limit < result.plan.gap_limit { shows_better(result, outlook(situation, other)) }
   }
 
-  outlooks = plan.with_each_limit(situation.jar).map(limited => outlook(situation, limited))
+  outlooks =
+    parallel.map(plan.with_each_limit(situation.jar), limited => outlook(situation, limited))
   outlooks[choose(outlooks)]
 }
 
