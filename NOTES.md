@@ -4,8 +4,8 @@
 None.
 
 ## Rules that must always hold
-1. No plan uses more seed than the jar holds, counting the later sowing, whatever its limit for a gap
-   and however many gaps there are.
+1. No plan uses more seed than the jar holds, counting the later sowing, whatever its limit for a
+   gap and however many gaps there are.
 2. A hole with several seedlings counts as one filled hole.
 3. A perfect test is never taken as proof that every seed will sprout. No odds are shown as 100%.
 4. The odds are exact for one unknown seed quality, which every hole and both sowings share.
@@ -42,6 +42,7 @@ None.
   the one that's listed first.
 - If every plan's odds round to nothing, the one that fills the most holes on average wins. A tie
   there is settled in the same way, and the report then says only that none fills noticeably more.
+  That sentence compares the table's rows, and not the limits that a row passed over.
 - Odds are shown as 0% only if enough can't happen: there are fewer seeds than that, or no sprout
   survives. Otherwise they run from "under 0.1%" to "over 99.9%".
 - `--survival` is a percentage with its sign, or a fraction from 0 to 1. A bare 70 is refused. The

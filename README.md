@@ -2,7 +2,8 @@
 
 Turns a small sprouting test into odds for a planted field, and divides a jar of saved seed between
 the first sowing and filling gaps. It compares one, two and three seeds per hole, each with and
-without holding seed back, and prints the best of those as a plan.
+without holding seed back, and prints the best of those as a plan. A gap gets up to three seeds, or
+up to four, five or six where that does better. Such a row reads like "2, then up to 5 per gap".
 
 ## Running it
 Build it with `stet build -o tmp/seeds`. Then, for a test in which 17 of 20 seeds sprouted:
@@ -46,8 +47,11 @@ Odds of at least 80 filled holes: 99.5%.
 | `--survival CHANCE` | the chance that a sprout survives outdoors, as `70%` or `0.7` |
 | `--enough N` | how many filled holes are enough, 80% of the holes unless given |
 
-A wrong option exits with 2. After a test of 20 seeds, a field of 10,000 holes takes under a second,
-and one of a million about a minute.
+A wrong option exits with 2, and so do more than 1,000,000 holes or more than 1,000 seeds tested.
+
+With a full jar, on four cores, a field of 10,000 holes takes about 2 seconds, one of 100,000 about
+15 seconds, and one of a million about 2 minutes. The slowest million that was found took over 7
+minutes, in 4 MB of memory. One core takes two or three times as long.
 
 ## What the odds mean
 The jar has one sprouting rate, which the test only hints at. The odds are worked out for the whole
@@ -61,10 +65,11 @@ once. NOTES.md lists the assumptions.
 
 ## What's proved, and what's tested
 Proved for every input that gets an answer:
-- **The jar.** No plan uses more seed than the jar holds, counting the later sowing, however many
-  gaps there are. The printed steps account for each seed in the jar just once, as sown, held back
-  or spare, and for each hole just once. Each step is worded with the numbers that were added up.
-  The odds of filling gaps count on just the seed that was held back.
+- **The jar.** No plan uses more seed than the jar holds, counting the later sowing, whatever its
+  limit for a gap and however many gaps there are. The printed steps account for each seed in the
+  jar just once, as sown, held back or spare, and for each hole just once. Each step is worded with
+  the numbers that were added up. The odds of filling gaps count on just the seed that was held
+  back, up to the plan's limit in each gap.
 - **The gaps.** Each possible number of gaps is in just one range of the list. What a range asks for
   outright never needs more seed than was held back, and anything more is worded "while the seed
   lasts". A range offers that further seed just when some number of its gaps would get one. Setting
@@ -82,10 +87,13 @@ Proved for every input that gets an answer:
   one decimal place, and it's those that are compared. No plan has better odds than the chosen one.
   If they round to nothing, it fills the most holes of those with equal odds. After that it uses the
   least seed, and then it's listed first.
+- **The limit for a gap.** A row that fills gaps is worked out with limits of three, four, five and
+  six, each holding back what's left up to that limit for each hole. None of them shows better odds
+  than the row does, or wins a tie by the rule above, and every smaller limit does worse. The row's
+  figures, the end of its name and its list of gaps all come from the one plan with that limit.
 - **The report.** Unless the options are refused, the command prints the advice for the numbers that
   were read. If it has a plan, just one row is marked `>`, and that row, the steps and the closing
-  odds all belong to the chosen plan. The proof follows the table as far as the cells for each row's
-  mark, seed sown, seed held back and odds.
+  odds all belong to the chosen plan. The proof follows the table as far as each row's cells.
 
 Only tested:
 - The odds and averages themselves, including that all holes share one seed quality. It's proved
@@ -96,11 +104,13 @@ Only tested:
 - That a figure of exactly a half is rounded up, so that equal plans tie.
 - The report's opening lines: the numbers that it repeats, the chance that a seed sprouts, including
   after a perfect test, and the range for the jar's true rate.
-- The names and averages in the table, and the sentence that follows hopeless odds.
+- The rest of each row's name, how its averages are written, the word for a further seed, such as
+  "a fifth", and the sentence that follows hopeless odds.
 - The reading of the options, the layout of the two tables, the order of the steps, and the rest of
   the wording. One test reads reports as a household would, and follows them for every number of
   gaps.
-- That the command ends with an answer. The largest field that's tested in full has 100,000 holes.
+- That the command ends with an answer. test/large.sh runs a field of 100,000 holes in full, and
+  slow/million.sh one of a million. Run that by hand, as `PROGRAM=tmp/seeds slow/million.sh`.
 
 Checked on every run:
 - The options are in range, or the command exits with 2.
