@@ -5,9 +5,10 @@ None.
 
 ## Rules that must always hold
 1. No plan uses more seed than the jar holds, counting the later sowing, whatever its limit for a
-   gap and however many gaps there are.
+   gap, however many gaps there are, and whatever the late figures.
 2. A hole with several seedlings counts as one filled hole.
-3. A perfect test is never taken as proof that every seed will sprout. No odds are shown as 100%.
+3. A perfect test is never taken as proof that every seed will sprout. No odds are shown as 100%,
+   whatever the late figures.
 4. The odds are exact for one unknown seed quality, which every hole and both sowings share.
 5. No plan in the comparison shows better odds than the one that's recommended.
 6. The row marked `>`, the steps and the closing odds all belong to the recommended plan.
@@ -15,12 +16,20 @@ None.
 8. No row shows worse odds than it would with any other limit from three to six, and none has a
    higher limit than its figures call for.
 9. A row's name, its figures and, if it's chosen, its list of gaps all belong to the same limit.
+10. The break-even is true: at that percent the plan beats every row that holds nothing back, and at
+    one percent less it doesn't.
+11. A lower late survival or late chance never gives any plan better odds, and never changes a row
+    that holds nothing back.
 
 ## Other rules
 - Before the test, every sprouting rate is taken to be equally likely. That's the same as adding one
   sprouted seed and one failed seed to the test.
-- Both sowings have the one chance of survival. Weather isn't shared, so each sprout survives or
-  dies by itself.
+- Each sowing has its own chance of survival, and the later one's may be the higher. Within a
+  sowing, each sprout survives or dies by itself.
+- Whether the gaps can be sown at all is one event for the whole field, independent of the seed's
+  quality and of the number of gaps. If they can't, the held seed doesn't count as used.
+- If the late survival or the late chance is 0, the rows that fill gaps are left out, and seed that
+  isn't sown is spare.
 - Unless it's given, enough is 80% of the holes, rounded up.
 - The first sowing has three seeds per hole at most. Seed is held back only after one, two or three
   in every hole, and no split in between is tried.
@@ -43,9 +52,18 @@ None.
 - If every plan's odds round to nothing, the one that fills the most holes on average wins. A tie
   there is settled in the same way, and the report then says only that none fills noticeably more.
   That sentence compares the table's rows, and not the limits that a row passed over.
+- Just when the recommended plan holds seed back, the report ends with two more lines, after any
+  sentence about hopeless odds. The first repeats the figures of the row with the same first sowing
+  and nothing held back. The second is the break-even.
+- The break-even is the lowest whole percent of late survival at which the plan would be chosen over
+  every row that holds nothing back, ties and the table's order included. The plan keeps its own
+  limit, and the late chance stays as given. It's from 1% to 100%, and being a whole percent, it can
+  be just above a late survival such as 20.5% at which the plan already wins.
 - Odds are shown as 0% only if enough can't happen: there are fewer seeds than that, or no sprout
   survives. Otherwise they run from "under 0.1%" to "over 99.9%".
-- `--survival` is a percentage with its sign, or a fraction from 0 to 1. A bare 70 is refused. The
-  report repeats it to ten decimal places, but never rounds it to 0% or 100%.
-- With an empty jar, or a survival of 0, the report says so and gives no plan.
+- `--survival`, `--late-survival` and `--late-chance` are each a percentage with its sign, or a
+  fraction from 0 to 1. A bare 70 is refused. The report repeats each one that's given to ten decimal
+  places, but never rounds it to 0% or 100%.
+- With an empty jar, or else a survival of 0, the report says so and gives no plan. With a survival
+  of 0 it says to wait and sow later if both late figures are above 0, and otherwise to keep the seed.
 - A repeated option takes its last value.
