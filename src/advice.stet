@@ -1,15 +1,30 @@
 // Compares the plans for a household, and chooses one.
 import parallel
 import ./binomial { Chance }
-import ./forecast
+import ./forecast { Late }
 import ./percent { Percent }
 import ./plans { Holes, Plan }
 import ./quality { Quality, SproutTest }
 import ./rounding
 
 // What the adviser enters.
-pub data Situation { cloth: SproutTest, jar: Size, holes: Holes, survival: Chance, enough: Holes }
-  where enough <= holes
+pub data Situation {
+  cloth: SproutTest,
+  jar: Size,
+  holes: Holes,
+  survival: Chance,
+  enough: Holes,
+  late_survival: Chance? = none,
+  late_chance: Chance? = none,
+} where enough <= holes
+
+// Unless the adviser says otherwise, the later sowing is certain, and does as well as the first.
+pub fn Situation.late(self) -> Late {
+  claim result.survival == if @late_survival is some(given) { given } else { @survival }
+  claim result.chance == if @late_chance is some(given) { given } else { 1.0 }
+
+  Late { survival: @late_survival else @survival, chance: @late_chance else 1.0 }
+}
 
 // A plan's forecast, rounded as it's shown, so that the choice can be checked against the table.
 // The averages are counted in tenths of a hole or a seed.
@@ -75,9 +90,10 @@ fn outlook(situation: Situation, plan: Plan) -> Outlook {
   claim result.plan == plan
 
   // The forecast is for this plan and this household, and never takes the test at face value.
-  claim before forecast.forecast(sown, belief, survival, enough) {
+  claim before forecast.forecast(sown, belief, survival, late, enough) {
     sown == plan
       and survival == situation.survival
+      and late == situation.late()
       and enough == situation.enough
       and belief.sprouting == situation.cloth.sprouted + 1
       and belief.failing == situation.cloth.tested - situation.cloth.sprouted + 1
@@ -95,7 +111,8 @@ fn outlook(situation: Situation, plan: Plan) -> Outlook {
     and is_in_tenths(result.used_tenths, worked_out.mean_seeds_used)
 
   quality = Quality.after(situation.cloth)
-  expected = forecast.forecast(plan, quality, situation.survival, situation.enough)
+  expected =
+    forecast.forecast(plan, quality, situation.survival, situation.late(), situation.enough)
   is_possible = situation.survival > 0.0 and plan.seeds_needed() >= situation.enough
   Outlook {
     plan,

@@ -10,7 +10,17 @@ import ./quality { Quality }
 
 pub data Forecast { chance_of_enough: F64, mean_filled: F64, mean_seeds_used: F64 }
 
-pub fn forecast(plan: Plan, quality: Quality, survival: Chance, enough: Size) -> Forecast {
+// How the later sowing fares. `chance` is that the gaps can be sown at all, which is one event for
+// the whole field.
+pub data Late { survival: Chance, chance: Chance }
+
+pub fn forecast(
+  plan: Plan,
+  quality: Quality,
+  survival: Chance,
+  late: Late,
+  enough: Size,
+) -> Forecast {
   // Each hole counts toward `enough` just once: as filled by the first sowing, or as one try in the
   // last.
   claim before binomial.chance_of_at_least(still_needed, light, heavy) {
@@ -40,7 +50,7 @@ pub fn forecast(plan: Plan, quality: Quality, survival: Chance, enough: Size) ->
 
   var average = Forecast.zero()
   for node in quadrature.nodes(quality, plan.seeds_needed()) {
-    average.add(node.weight, season(plan, node.rate * survival, enough))
+    average.add(node.weight, season(plan, node.rate, survival, late, enough))
   }
 
   average
@@ -56,11 +66,15 @@ fn Forecast.add(edit self, weight: F64, other: Forecast) {
   @mean_seeds_used += weight * other.mean_seeds_used
 }
 
-// `growth` is the chance that one seed both sprouts and survives.
-fn season(plan: Plan, growth: Chance, enough: Size) -> Forecast {
-  // Every hole, in both sowings, is sown from the same jar.
-  claim before filled_holes(_, chance) { chance == growth }
+fn season(plan: Plan, rate: Chance, survival: Chance, late: Late, enough: Size) -> Forecast {
+  // Every hole, in both sowings, is sown from the same jar. Each sowing has its own survival.
+  claim before filled_holes(_, chance) {
+    chance
+      == rate * if plan.held_back > 0 and last_sowing called { late.survival } else { survival }
+  }
 
+  // A seed grows if it both sprouts and survives.
+  (growth, late_growth) = (rate * survival, rate * late.survival)
   if plan.held_back == 0 { return last_sowing(plan.first, growth, enough) }
 
   // A plan that holds seed back gives every hole the same number at first.
@@ -75,7 +89,11 @@ fn season(plan: Plan, growth: Chance, enough: Size) -> Forecast {
 
   for index, chance in outcomes.chances {
     filled = outcomes.fewest + index
-    total.add(chance, last_sowing(plan.refill(plan.first.holes - filled), growth, enough - filled))
+    refill = plan.refill(plan.first.holes - filled)
+    total.add(chance * late.chance, last_sowing(refill, late_growth, enough - filled))
+
+    // If the gaps go unsown, no more seed is used, and the first sowing has to be enough by itself.
+    if filled >= enough { total.chance_of_enough += chance * (1.0 - late.chance) }
   }
 
   total

@@ -1,3 +1,4 @@
+import arrays
 import math
 import ./helpers { is_close }
 import ./plans { Holes }
@@ -6,6 +7,9 @@ import ./quality { SproutTest }
 fn quality_after(sprouted: Size, tested: Size) -> Quality {
   Quality.after(SproutTest { sprouted, tested })
 }
+
+// Returns a later sowing that's certain to happen.
+fn certain(survival: Chance) -> Late { Late { survival, chance: 1.0 } }
 
 // The model sows one seed at a time, and follows each thing that can happen to it. It has no
 // sprouting rate. Every seed, on the cloth or in the field, is evidence about the next one, by
@@ -28,11 +32,13 @@ fn deal(seeds: Int, holes: List<Int>, rounds: Int) -> List<Int> {
 }
 
 // Returns the chance of enough filled holes, the mean number filled, and the mean seed used.
-fn model(take now: Season, survival: F64, enough: Int) -> [F64; 3] {
-  if now.to_sow.is_empty() {
+fn model(take now: Season, survival: F64, late: Late, enough: Int) -> [F64; 3] {
+  if now.to_sow.is_empty() and now.held_back > 0 {
     holes = List.filled_by(now.seedlings.size, hole => Int(hole))
-    now.to_sow = deal(now.held_back, holes.filter(hole => now.seedlings[hole] == 0), now.gap_limit)
-    now.held_back = 0
+    to_sow = deal(now.held_back, holes.filter(hole => now.seedlings[hole] == 0), now.gap_limit)
+    sown = model(Season { ..now, to_sow, held_back: 0 }, late.survival, late, enough)
+    unsown = model(Season { ..now, held_back: 0 }, late.survival, late, enough)
+    return arrays.map([0, 1, 2], at => late.chance * sown[at] + (1.0 - late.chance) * unsown[at])
   }
 
   hole = now.to_sow.pop() else {
@@ -47,7 +53,7 @@ fn model(take now: Season, survival: F64, enough: Int) -> [F64; 3] {
     var next = Season { ..now, seen: now.seen + 1, seeds_used: now.seeds_used + 1 }
     next.sprouted += sprouted
     next.seedlings[hole] += survived
-    for index, value in model(next, survival, enough) { total[index] += chance * value }
+    for index, value in model(next, survival, late, enough) { total[index] += chance * value }
   }
 
   total
@@ -57,7 +63,14 @@ fn plans_with_every_limit(jar: Size, holes: Holes) -> List<Plan> {
   plans.candidates(jar, holes).flat_map(plan => plan.with_each_limit(jar))
 }
 
-fn expect_the_model(cloth: SproutTest, jar: Size, holes: Holes, survival: Chance, enough: Size) {
+fn expect_the_model(
+  cloth: SproutTest,
+  jar: Size,
+  holes: Holes,
+  survival: Chance,
+  late: Late,
+  enough: Size,
+) {
   for plan in plans_with_every_limit(jar, holes) {
     start = Season {
       sprouted: cloth.sprouted,
@@ -68,8 +81,8 @@ fn expect_the_model(cloth: SproutTest, jar: Size, holes: Holes, survival: Chance
       gap_limit: plan.gap_limit,
     }
 
-    expected = model(start, survival, enough)
-    actual = forecast(plan, Quality.after(cloth), survival, enough)
+    expected = model(start, survival, late, enough)
+    actual = forecast(plan, Quality.after(cloth), survival, late, enough)
     expect is_close(actual.chance_of_enough, expected[0])
     expect is_close(actual.mean_filled, expected[1])
     expect is_close(actual.mean_seeds_used, expected[2])
@@ -79,16 +92,23 @@ fn expect_the_model(cloth: SproutTest, jar: Size, holes: Holes, survival: Chance
 test "every small field matches following each seed" {
   holes = each(1..5)
   cloth = SproutTest { sprouted: 14, tested: 20 }
-  expect_the_model(cloth, jar: each(1..9), holes, survival: 0.6, enough: each(1..holes + 1))
+  late = each(certain(0.6), Late { survival: 0.25, chance: 0.8 })
+  expect_the_model(cloth, jar: each(1..9), holes, survival: 0.6, late, enough: each(1..holes + 1))
 }
 
-test "any test and any survival match following each seed" (cloth: SproutTest, survival: Chance) {
-  expect_the_model(cloth, jar: 7, holes: 3, survival, enough: 2)
+test "any test and any survival match following each seed" (
+  cloth: SproutTest,
+  survival: Chance,
+  late: Late,
+) {
+  expect_the_model(cloth, jar: 7, holes: 3, survival, certain(survival), enough: 2)
+  expect_the_model(cloth, jar: 7, holes: 3, survival, late, enough: 2)
 }
 
 // These came from expanding each plan's polynomial in exact fractions, outside this program.
 test "a field of 100 holes matches exact fractions" {
-  forecasts = plans.candidates(250, 100).map(plan => forecast(plan, quality_after(17, 20), 0.7, 80))
+  forecasts = plans.candidates(250, 100)
+    .map(plan => forecast(plan, quality_after(17, 20), 0.7, certain(0.7), 80))
   chances = [
     0.00017357823805, 0.99538159412418, 0.66281691015621, 0.9938796829405, 0.89898655763436,
   ]
@@ -104,7 +124,7 @@ test "three seedlings in one hole don't make up for an empty one" {
   // One hole gets three seeds, and so does the other. Seed this good nearly always gives six
   // seedlings.
   three_each = plans.candidates(6, 2)[4]
-  actual = forecast(three_each, quality_after(1000, 1000), 1.0, 3)
+  actual = forecast(three_each, quality_after(1000, 1000), 1.0, certain(1.0), 3)
   all_three_fail = (1.0 / 1002.0) * (2.0 / 1003.0) * (3.0 / 1004.0)
   expect is_close(actual.mean_filled, 2.0 * (1.0 - all_three_fail))
   expect actual.chance_of_enough == 0.0
@@ -114,7 +134,7 @@ test "three seedlings in one hole don't make up for an empty one" {
 test "after a perfect test, all the holes share the doubt" {
   holes = each(1, 21, 100, 5000)
   one_each = plans.candidates(holes, holes)[0]
-  actual = forecast(one_each, quality_after(20, 20), 1.0, holes)
+  actual = forecast(one_each, quality_after(20, 20), 1.0, certain(1.0), holes)
   expect is_close(actual.chance_of_enough, 21.0 / F64(21 + holes))
 }
 
@@ -126,7 +146,7 @@ test "filling the gaps of a large field matches a closed formula" {
   for hole in 1..=holes { all_filled *= F64(2 * hole) / F64(2 * hole + 1) }
 
   one_then_three = plans.candidates(4 * holes, holes)[1]
-  actual = forecast(one_then_three, quality_after(0, 1), 1.0, holes)
+  actual = forecast(one_then_three, quality_after(0, 1), 1.0, certain(1.0), holes)
   expect is_close(actual.chance_of_enough, all_filled)
   expect is_close(actual.mean_filled, F64(holes) * 2.0 / 3.0)
   expect is_close(actual.mean_seeds_used, F64(holes) * 3.0)
@@ -137,13 +157,35 @@ test "filling the gaps of a large field matches a closed formula" {
 test "three seeds and then six in a large field match a closed formula" {
   holes = each(1, 30, 2000)
   three_then_six = plans.candidates(9 * holes, holes)[5].with_each_limit(9 * holes)[3]
-  actual = forecast(three_then_six, quality_after(0, 1), 1.0, holes)
+  actual = forecast(three_then_six, quality_after(0, 1), 1.0, certain(1.0), holes)
   var all_filled = 1.0
   for hole in 1..=holes { all_filled *= F64(9 * hole) / F64(9 * hole + 2) }
 
   expect is_close(actual.chance_of_enough, all_filled)
   expect is_close(actual.mean_filled, F64(holes) * 9.0 / 11.0)
   expect is_close(actual.mean_seeds_used, F64(holes) * (3.0 + 6.0 * 2.0 / 5.0))
+}
+
+test "lower late figures never give better odds, or change a plan that holds nothing back" (
+  cloth: SproutTest,
+  survival: Chance,
+  late: Late,
+  share: Chance,
+) {
+  (holes, jar, enough) = each((1, 9, 1), (12, 29, 10), (30, 200, 24))
+  quality = Quality.after(cloth)
+  for plan in plans_with_every_limit(jar, holes) {
+    before = forecast(plan, quality, survival, late, enough)
+    for lower in [
+      Late { ..late, survival: share * late.survival },
+      Late { ..late, chance: share * late.chance },
+    ] {
+      after = forecast(plan, quality, survival, lower, enough)
+      expect after.chance_of_enough <= before.chance_of_enough
+        or is_close(after.chance_of_enough, before.chance_of_enough)
+      if plan.held_back == 0 { expect after == before }
+    }
+  }
 }
 
 // A second model reaches fields where the program starts to leave out what's negligible. It adds
@@ -182,7 +224,13 @@ fn even_rates(count: Int) -> List<(F64, F64)> {
 }
 
 // Returns the same three numbers as `model`.
-fn model_by_holes(plan: Plan, cloth: SproutTest, survival: F64, enough: Int) -> [F64; 3] {
+fn model_by_holes(
+  plan: Plan,
+  cloth: SproutTest,
+  survival: F64,
+  late: Late,
+  enough: Int,
+) -> [F64; 3] {
   holes = plan.first.holes
   var totals = [0.0; 3], total_weight = 0.0
   for (rate, share) in even_rates(plan.first.seeds + plan.held_back + cloth.tested + 1) {
@@ -190,16 +238,15 @@ fn model_by_holes(plan: Plan, cloth: SproutTest, survival: F64, enough: Int) -> 
     total_weight += weight
     for early, first_chance in chances_of_filled(plan.first.seeds, holes, 3, rate * survival) {
       gaps = holes - early
-      for late, later_chance in chances_of_filled(
-        plan.held_back,
-        gaps,
-        plan.gap_limit,
-        rate * survival,
-      ) {
-        chance = weight * first_chance * later_chance
-        if early + late >= enough { totals[0] += chance }
-        totals[1] += chance * F64(early + late)
-        totals[2] += chance * F64(plan.first.seeds + min(plan.held_back, plan.gap_limit * gaps))
+      for (seeds, happens) in [(Int(plan.held_back), late.chance), (0, 1.0 - late.chance)] {
+        if happens == 0.0 { continue }
+        growth = rate * late.survival
+        for later, later_chance in chances_of_filled(seeds, gaps, plan.gap_limit, growth) {
+          chance = weight * first_chance * happens * later_chance
+          if early + later >= enough { totals[0] += chance }
+          totals[1] += chance * F64(early + later)
+          totals[2] += chance * F64(plan.first.seeds + min(seeds, plan.gap_limit * gaps))
+        }
       }
     }
   }
@@ -209,11 +256,18 @@ fn model_by_holes(plan: Plan, cloth: SproutTest, survival: F64, enough: Int) -> 
 }
 
 test "a field of 40 holes matches adding one hole at a time" {
-  (sprouted, tested, survival, enough) = each((1, 2, 1.0, 20), (10, 20, 0.6, 32), (20, 20, 0.9, 40))
+  (sprouted, tested, survival, late, enough) = each(
+    (1, 2, 1.0, certain(1.0), 20),
+    (10, 20, 0.6, certain(0.6), 32),
+    (20, 20, 0.9, certain(0.9), 40),
+    (17, 20, 0.7, Late { survival: 0.35, chance: 0.8 }, 32),
+    (16, 20, 0.2, Late { survival: 0.9, chance: 0.5 }, 20),
+  )
+
   cloth = SproutTest { sprouted, tested }
   for plan in plans_with_every_limit(each(33, 57, 101, 175, 290), 40) {
-    expected = model_by_holes(plan, cloth, survival, enough)
-    actual = forecast(plan, Quality.after(cloth), survival, enough)
+    expected = model_by_holes(plan, cloth, survival, late, enough)
+    actual = forecast(plan, Quality.after(cloth), survival, late, enough)
     expect is_close(actual.chance_of_enough, expected[0])
     expect is_close(actual.mean_filled, expected[1])
     expect is_close(actual.mean_seeds_used, expected[2])

@@ -255,7 +255,8 @@ fn read_merit(cells: [Text]) -> (F64, F64, F64) {
 // Returns the cells for a plan's odds and averages, straight from its forecast.
 fn figures(plan: Plan, situation: Situation) -> List<Text> {
   quality = Quality.after(situation.cloth)
-  expected = forecast.forecast(plan, quality, situation.survival, situation.enough)
+  expected =
+    forecast.forecast(plan, quality, situation.survival, situation.late(), situation.enough)
   [
     Percent.of_chance(expected.chance_of_enough).text(),
     (expected.mean_filled + 5e-11).to_fixed(1),
@@ -302,7 +303,13 @@ test "what's said of the holes that a plan fills is true before they're rounded"
       quality = Quality.after(situation.cloth)
       rows = advice.compare(situation)
       filled = rows.map(row => {
-        forecast.forecast(row.plan, quality, survival, situation.enough).mean_filled
+        forecast.forecast(
+          row.plan,
+          quality,
+          survival,
+          situation.late(),
+          situation.enough,
+        ).mean_filled
       })
 
       ours = filled[advice.choose(rows)]
