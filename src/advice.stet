@@ -39,22 +39,43 @@ pub fn default_enough(holes: Holes) -> Holes {
 }
 
 pub fn compare(situation: Situation) -> List<Outlook> {
+  // If only late sprouts would survive, the advice is to wait, and these plans don't apply.
+  require situation.survival > 0.0 or not situation.late().can_help()
+
   claim every row in result { row.plan.first.seeds + row.plan.held_back <= situation.jar }
   claim result.is_empty() == (situation.jar == 0)
-  claim result.size == plans.candidates(situation.jar, situation.holes).size
-  claim every index, plan in plans.candidates(situation.jar, situation.holes) {
+  claim result.size == plans_to_compare(situation).size
+  claim every index, plan in plans_to_compare(situation) {
     result[index] == with_best_limit(situation, plan)
   }
 
   claim every row in result { row.plan.first.holes == situation.holes }
   claim every row in result { row == outlook(situation, row.plan) }
 
+  // Seed is never held back for a sowing that can't fill a gap, and no other plan is left out.
+  claim if not situation.late().can_help() {
+    every row in result { row.plan.held_back == 0 }
+  }
+
+  claim every plan in plans.candidates(situation.jar, situation.holes) {
+    if plan.held_back == 0 or situation.late().can_help() {
+      result.has(with_best_limit(situation, plan))
+    }
+  }
+
   // A household is told that it has no chance only if that's so.
   claim every row in result {
     (row.odds is :impossible) == (situation.jar < situation.enough or situation.survival == 0.0)
   }
 
-  plans.candidates(situation.jar, situation.holes).map(plan => with_best_limit(situation, plan))
+  plans_to_compare(situation).map(plan => with_best_limit(situation, plan))
+}
+
+// Leaves out the plans that fill gaps if no gap can be filled.
+fn plans_to_compare(situation: Situation) -> List<Plan> {
+  candidates = plans.candidates(situation.jar, situation.holes)
+  if situation.late().can_help() { return candidates }
+  candidates.filter(plan => plan.held_back == 0)
 }
 
 // Chooses a plan's limit for a gap by the same rule that chooses among the rows.

@@ -36,6 +36,48 @@ test "when enough is out of reach, the plan fills the most holes" {
   expect chosen(case) == (300, 600)
 }
 
+test "a later sowing that's poor or unsure moves seed to the first" {
+  usual = situation(sprouted: 17, jar: 250, survival: 0.7)
+  expect chosen(usual) == (100, 150)
+  expect chosen(Situation { ..usual, late_survival: 0.35 }) == (200, 50)
+  expect chosen(Situation { ..usual, late_chance: 0.8 }) == (200, 50)
+  expect chosen(Situation { ..usual, late_survival: 0.2 }) == (250, 0)
+}
+
+test "the rows that fill gaps are left out just when a late figure is 0" {
+  usual = situation(sprouted: 17, jar: 350, survival: 0.7)
+  plain = compare(usual).filter(row => row.plan.held_back == 0)
+  expect plain.size == 3
+  expect compare(Situation { ..usual, late_survival: 0.0 }) == plain
+  expect compare(Situation { ..usual, late_chance: 0.0 }) == plain
+  expect compare(Situation { ..usual, late_survival: 1e-300, late_chance: 1e-300 }).size == 6
+}
+
+test "lower late figures never give a row better odds, or change one that holds nothing back" (
+  sprouted: Sprouted,
+  late: Late,
+  share: Chance,
+) {
+  usual = situation(sprouted, jar: each(130, 350), survival: 0.7)
+  case = Situation { ..usual, late_survival: late.survival, late_chance: late.chance }
+  before = compare(case)
+  for lower in [
+    Situation { ..case, late_survival: share * late.survival },
+    Situation { ..case, late_chance: share * late.chance },
+  ] {
+    for row in compare(lower) {
+      expect before.any(was => {
+        was.plan.first == row.plan.first
+          and if row.plan.held_back == 0 {
+            was == row
+          } else {
+            was.plan.held_back > 0 and was.odds.rank() >= row.odds.rank()
+          }
+      })
+    }
+  }
+}
+
 // Returns the limit of each row that fills gaps.
 fn limits(case: Situation) -> List<Int> {
   compare(case).filter(row => row.plan.held_back > 0).map(row => Int(row.plan.gap_limit))

@@ -14,6 +14,12 @@ pub data Forecast { chance_of_enough: F64, mean_filled: F64, mean_seeds_used: F6
 // the whole field.
 pub data Late { survival: Chance, chance: Chance }
 
+pub fn Late.can_help(self) -> Bool {
+  claim result == (@survival != 0.0 and @chance != 0.0)
+
+  @survival > 0.0 and @chance > 0.0
+}
+
 pub fn forecast(
   plan: Plan,
   quality: Quality,
