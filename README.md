@@ -46,12 +46,20 @@ Odds of at least 80 filled holes: 99.5%.
 | `--holes N` | how many planting holes there are, at most 1,000,000 |
 | `--survival CHANCE` | the chance that a sprout survives outdoors, as `70%` or `0.7` |
 | `--enough N` | how many filled holes are enough, 80% of the holes unless given |
+| `--late-survival CHANCE` | the chance that a sprout from the later sowing survives, the same as `--survival` unless given. It may be higher |
+| `--late-chance CHANCE` | the chance that the gaps can be sown at all, 100% unless given |
 
 A wrong option exits with 2, and so do more than 1,000,000 holes or more than 1,000 seeds tested.
 
 With a full jar, on four cores, a field of 10,000 holes takes about 2 seconds, one of 100,000 about
 15 seconds, and one of a million about 2 minutes. The slowest million that was found took over 7
 minutes, in 4 MB of memory. One core takes two or three times as long.
+
+## If the later sowing may do worse
+Late seedlings are shaded, and the rains may end first. With `--late-survival 35%`, the plan above
+falls to 80.3%, and "2, then fill gaps" is chosen, at 95.7%. `--late-chance` is one event for the
+whole field: either the gaps are all sown, or the held seed stays in the jar and doesn't count as
+used. Every row's odds and averages allow for both. If either is 0, no row fills gaps.
 
 ## What the odds mean
 The jar has one sprouting rate, which the test only hints at. The odds are worked out for the whole
@@ -60,8 +68,8 @@ that the whole jar is worse than it looked. After 20 of 20, with every sprout su
 that 21 more seeds all sprout are only 50%.
 
 Nothing is simulated. The odds are exact apart from the rounding of floats, and are shown to a tenth
-of a percent. They take the survival chance as given, and leave out weather that hits every hole at
-once. NOTES.md lists the assumptions.
+of a percent. They take the survival chances and the late chance as given, and leave out any other
+weather that hits every hole at once. NOTES.md lists the assumptions.
 
 ## What's proved, and what's tested
 Proved for every input that gets an answer:

@@ -8,38 +8,44 @@ import ./report
 
 // Turns a sprouting test into odds for a field, and plans how to sow a jar of seed.
 data Options {
-  sprouted: Size,       // how many seeds sprouted in the test
-  tested: Tested = 20,  // how many seeds were tested
-  seeds: Size,          // how many seeds are left in the jar
-  holes: Holes,         // how many planting holes there are
-  survival: Survival,   // the chance that a sprout survives outdoors, as in 70% or 0.7
-  enough: Enough?,      // how many filled holes are enough, or else 80% of them
+  sprouted: Size,                 // how many seeds sprouted in the test
+  tested: Tested = 20,            // how many seeds were tested
+  seeds: Size,                    // how many seeds are left in the jar
+  holes: Holes,                   // how many planting holes there are
+  survival: EnteredChance,        // the chance that a sprout survives outdoors, as in 70% or 0.7
+  enough: Enough?,                // how many filled holes are enough, or else 80% of them
+  late_survival: EnteredChance?,  // the chance that a sprout in a gap survives, or else --survival
+  late_chance: EnteredChance?,    // the chance that the gaps can be sown at all, or else 100%
 }
   where sprouted <= tested, "--sprouted is more than --tested",
     (enough else holes) <= holes, "--enough is more than --holes"
 
-Options is cli.Cli { survival as "--survival CHANCE" }
+Options is cli.Cli {
+  survival as "--survival CHANCE",
+  late_survival as "--late-survival CHANCE",
+  late_chance as "--late-chance CHANCE"
+}
 
 type Enough = Int where 1 <= it <= 1 << 56  // This is any Size but 0. Its limit is --holes.
 
-data Survival { chance: Chance }
+data EnteredChance { chance: Chance }
 
-Survival is Shown {
+EnteredChance is Shown {
   fn text(self) -> Text { "{@chance}" }
 }
 
-Survival is FromText {
+EnteredChance is FromText {
   misfit = "must be from 0% to 100%, or from 0 to 1"
 
   // Without its sign, 70 is refused. Guessing would leave 1 meaning either 1% or 100%.
-  fn read(text: Str) -> Survival? {
+  fn read(text: Str) -> EnteredChance? {
     chance = if text.strip_suffix("%") is some(number) {
       (try number.to_float()) / 100.0
     } else {
       try text.to_float()
     }
 
-    Survival { chance: try Chance.of(chance) }
+    EnteredChance { chance: try Chance.of(chance) }
   }
 }
 
@@ -47,6 +53,8 @@ fn Options.situation(self) -> Situation {
   claim result.jar == @seeds and result.holes == @holes
   claim result.cloth.sprouted == @sprouted and result.cloth.tested == @tested
   claim result.survival == @survival.chance
+  claim result.late_survival == @late_survival?.chance
+  claim result.late_chance == @late_chance?.chance
   claim if @enough is some(enough) {
     result.enough == enough
   } else {
@@ -59,6 +67,8 @@ fn Options.situation(self) -> Situation {
     holes: @holes,
     survival: @survival.chance,
     enough: @enough else advice.default_enough(@holes),
+    late_survival: @late_survival?.chance,
+    late_chance: @late_chance?.chance,
   }
 }
 

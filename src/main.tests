@@ -274,9 +274,13 @@ test "says so when there's nothing to plan" with scenarios {
 
 test "refuses a survival that isn't a chance" with scenarios {
   with_tool(() => {
-    for survival in ["70", "101%", "-1%", "1.01", "nan", "inf", "%", "70%%", "most"] {
+    for survival in ["70", "35", "101%", "-1%", "1.01", "nan", "inf", "%", "70%%", "most"] {
       expect run_command("{field} --survival {survival}")
         == refusal("--survival must be from 0% to 100%, or from 0 to 1")
+      for option in ["--late-survival", "--late-chance"] {
+        expect run_command("{field} --survival 70% {option} {survival}")
+          == refusal("{option} must be from 0% to 100%, or from 0 to 1")
+      }
     }
   })
 }
@@ -344,5 +348,119 @@ test "a repeated option takes its last value" with scenarios {
   with_tool(() => {
     expect run_command("--holes 2000000 {field} --survival 10% --survival 70%")
       == CommandResult { stdout: "{usual_report}\n" }
+  })
+}
+
+test "if late sprouts do badly enough, nothing is held back" with scenarios {
+  with_tool(() => {
+    expected = """
+      Test: 17 of 20 seeds sprouted.
+      The chance that a seed from the jar sprouts is 81.8%.
+      Nine times in ten, the jar's true rate is between 67.1% and 93.2%.
+
+      Field: 100 holes, where 70% of sprouts survive.
+      Late sprouts: 20% survive.
+      Jar: 250 seeds.
+      Enough: 80 filled holes.
+
+                                    Sown  Held     Odds of       Average    Average
+         Seeds in each hole        first  back      enough  holes filled  seed used
+         1                           100     0  under 0.1%          57.3      100.0
+         1, then up to 5 per gap     100   150       40.9%          76.8      249.6
+         2                           200     0       66.3%          81.4      200.0
+         2, then fill gaps           200    50       89.8%          87.8      245.3
+      >  3 in some, 2 in the rest    250     0       89.9%          86.6      250.0
+
+      Plan
+      - Sow 3 seeds per hole in 50 holes.
+      - Sow 2 seeds per hole in 50 holes.
+
+      Odds of at least 80 filled holes: 89.9%.
+
+      """
+    expect run_command("{field} --survival 70% --late-survival 20%")
+      == CommandResult { stdout: expected }
+  })
+}
+
+test "if the gaps can't be sown, no row fills them, and the rest of the jar is spare"
+    with scenarios {
+  with_tool(() => {
+    expected = """
+      Test: 17 of 20 seeds sprouted.
+      The chance that a seed from the jar sprouts is 81.8%.
+      Nine times in ten, the jar's true rate is between 67.1% and 93.2%.
+
+      Field: 20 holes, where 70% of sprouts survive.
+      Chance that the gaps can be sown: 0%.
+      Jar: 70 seeds.
+      Enough: 16 filled holes.
+
+                              Sown  Held  Odds of       Average    Average
+         Seeds in each hole  first  back   enough  holes filled  seed used
+         1                      20     0     4.5%          11.5       20.0
+         2                      40     0    68.3%          16.3       40.0
+      >  3                      60     0    96.1%          18.4       60.0
+
+      Plan
+      - Sow 3 seeds per hole in 20 holes.
+      - That leaves at least 10 seeds to spare.
+
+      Odds of at least 16 filled holes: 96.1%.
+
+      """
+    expect run_command("--sprouted 17 --seeds 70 --holes 20 --survival 70% --late-chance 0%")
+      == CommandResult { stdout: expected }
+  })
+}
+
+test "if only late sprouts would survive, the advice is to wait" with scenarios {
+  with_tool(() => {
+    expected = """
+      Test: 17 of 20 seeds sprouted.
+      The chance that a seed from the jar sprouts is 81.8%.
+      Nine times in ten, the jar's true rate is between 67.1% and 93.2%.
+
+      Field: 20 holes, where 0% of sprouts survive.
+      Late sprouts: 60% survive.
+      Jar: 50 seeds.
+      Enough: 16 filled holes.
+
+      No sprout from the first sowing would survive, so wait and sow later.
+
+      """
+    expect run_command("--sprouted 17 --seeds 50 --holes 20 --survival 0% --late-survival 60%")
+      == CommandResult { stdout: expected }
+  })
+}
+
+test "the advice to wait needs both late figures above 0, and some seed" with scenarios {
+  with_tool(() => {
+    for late in ["--late-survival 0", "--late-chance 80%", "--late-survival 60% --late-chance 0"] {
+      expect run_command("{field} --survival 0% {late}").stdout
+        .ends_with("\n\nNo sprout would survive, so keep the seed in the jar.\n")
+    }
+
+    expect run_command("{field} --seeds 0 --survival 0% --late-survival 60%").stdout
+      .ends_with("\n\nThe jar is empty, so there's nothing to sow.\n")
+  })
+}
+
+test "repeats the last of each late figure, even one that changes nothing" with scenarios {
+  with_tool(() => {
+    late = "--late-chance 5% --late-survival 5% --late-chance 1 --late-survival 0.7"
+    lines = "Late sprouts: 70% survive.\nChance that the gaps can be sown: 100%.\n"
+    expect run_command("{field} --survival 70% {late}")
+      == CommandResult { stdout: usual_report.replace("Jar: ", "{lines}Jar: ") + "\n" }
+  })
+}
+
+test "a late figure next to 0% or 100% isn't repeated as either" with scenarios {
+  with_tool(() => {
+    late = "--late-survival 1e-14 --late-chance 99.999999999999%"
+    expect run_command("{field} --survival 70% {late}").stdout.contains("""
+      Late sprouts: under 0.0000000001% survive.
+      Chance that the gaps can be sown: over 99.9999999999%.
+      """)
   })
 }

@@ -26,19 +26,28 @@ fn test_summary(cloth: SproutTest) -> Text {
 }
 
 fn field_summary(situation: Situation) -> Text {
-  survival = survival_text(situation.survival)
+  survival = entered_text(situation.survival)
+  var field = "Field: {situation.holes.with_noun("hole")}, where {survival} of sprouts survive."
+  if situation.late_survival is some(late) {
+    field.add("\nLate sprouts: {entered_text(late)} survive.")
+  }
+
+  if situation.late_chance is some(chance) {
+    field.add("\nChance that the gaps can be sown: {entered_text(chance)}.")
+  }
+
   """
-    Field: {situation.holes.with_noun("hole")}, where {survival} of sprouts survive.
+    {field}
     Jar: {situation.jar.with_noun("seed")}.
     Enough: {situation.enough.with_noun("filled hole")}.
     """
 }
 
 // Ten places are enough to repeat what was typed, without the error of making it a float.
-fn survival_text(survival: Chance) -> Text {
-  if 0.0 < survival < 1e-12 { return "under 0.0000000001%" }
-  if 1.0 - 1e-12 < survival < 1.0 { return "over 99.9999999999%" }
-  "{(survival.abs() * 100.0).to_fixed(10).without_trailing_zeros()}%"
+fn entered_text(chance: Chance) -> Text {
+  if 0.0 < chance < 1e-12 { return "under 0.0000000001%" }
+  if 1.0 - 1e-12 < chance < 1.0 { return "over 99.9999999999%" }
+  "{(chance.abs() * 100.0).to_fixed(10).without_trailing_zeros()}%"
 }
 
 fn advice_for(situation: Situation) -> Text {
@@ -53,6 +62,10 @@ fn advice_for(situation: Situation) -> Text {
 
   if situation.jar == 0 { return "The jar is empty, so there's nothing to sow." }
   if situation.survival == 0.0 {
+    if situation.late().can_help() {
+      return "No sprout from the first sowing would survive, so wait and sow later."
+    }
+
     return "No sprout would survive, so keep the seed in the jar."
   }
 
