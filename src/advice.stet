@@ -213,3 +213,12 @@ fn Outlook.beats(self, other: Outlook) -> Bool {
 
   @used_tenths < other.used_tenths
 }
+
+// Returns the row that a plan comes to if its gaps go unsown.
+pub fn with_gaps_unsown(rows: [Outlook], plan: Plan) -> Outlook {
+  claim result.plan.first == plan.first and result.plan.held_back == 0
+  claim any row in rows { row == result }
+
+  rows.first_where(row => row.plan.first == plan.first and row.plan.held_back == 0)
+    else panic("each first sowing is also compared with nothing held back")
+}

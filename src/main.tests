@@ -35,6 +35,7 @@ const usual_report = """
       76 to 100 gaps  1 seed in each, then a second while the seed lasts
 
   Odds of at least 80 filled holes: 99.5%.
+  If the gaps go unsown, the odds are under 0.1%, with 57.3 holes filled on average.
   """
 
 test "prints the whole report" with scenarios {
@@ -75,6 +76,7 @@ test "a full jar and poor growth put up to six seeds in a gap" with scenarios {
           38 to 50 gaps  3 seeds in each, then a fourth while the seed lasts
 
       Odds of at least 40 filled holes: 79.6%.
+      If the gaps go unsown, the odds are under 0.1%, with 24.7 holes filled on average.
 
       """
     expect run_command("--sprouted 14 --seeds 300 --holes 50 --survival 30%")
@@ -112,6 +114,7 @@ test "each row has its own limit, and the list of gaps has the chosen row's" wit
           14 to 20 gaps  2 seeds in each, then a third while the seed lasts
 
       Odds of at least 16 filled holes: 77.2%.
+      If the gaps go unsown, the odds are 1.6%, with 10.0 holes filled on average.
 
       """
     expect run_command("--sprouted 12 --seeds 80 --holes 20 --survival 50%")
@@ -147,6 +150,7 @@ test "no more than three go in a gap where three do as well" with scenarios {
       - That leaves at least 100 seeds to spare.
 
       Odds of at least 16 filled holes: over 99.9%.
+      If the gaps go unsown, the odds are 68.3%, with 16.3 holes filled on average.
 
       """
     expect run_command("--sprouted 17 --seeds 200 --holes 20 --survival 70%")
@@ -184,6 +188,7 @@ test "when the odds round to nothing, the limit is the one that fills the most h
 
       Odds of at least 8 filled holes: under 0.1%.
       No plan here is likely to reach that, so this is the one that fills the most holes.
+      If the gaps go unsown, the odds are under 0.1%, with 0.3 holes filled on average.
 
       """
     expect run_command("--sprouted 1 --seeds 100 --holes 10 --survival 10%")
@@ -258,6 +263,7 @@ test "three gaps that take all six held seeds aren't offered a third" with scena
           7 to 10 gaps  1 seed in each while the seed lasts
 
       Odds of at least 8 filled holes: 76.3%.
+      If the gaps go unsown, the odds are 14.2%, with 5.7 holes filled on average.
 
       """)
   })

@@ -56,7 +56,7 @@ fn advice_for(situation: Situation) -> Text {
     all = advice.compare(situation)
     best = advice.choose(all)
     instructed = instructions.text(all[best].plan, situation.jar)
-    closing = verdict(all[best], all, situation.enough)
+    closing = verdict(all[best], all, situation.enough) + risks(all, best)
     result == comparison(all, best) + "\n\n" + instructed + "\n\n" + closing
   }
 
@@ -72,7 +72,8 @@ fn advice_for(situation: Situation) -> Text {
   rows = advice.compare(situation)
   chosen = advice.choose(rows)
   steps = instructions.text(rows[chosen].plan, situation.jar)
-  [comparison(rows, chosen), steps, verdict(rows[chosen], rows, situation.enough)].join("\n\n")
+  ending = verdict(rows[chosen], rows, situation.enough) + risks(rows, chosen)
+  [comparison(rows, chosen), steps, ending].join("\n\n")
 }
 
 fn verdict(row: Outlook, rows: [Outlook], enough: Int) -> Text {
@@ -89,6 +90,18 @@ fn verdict(row: Outlook, rows: [Outlook], enough: Int) -> Text {
   } else {
     "{unlikely}, so this is the one that fills the most holes."
   }
+}
+
+// Returns the lines that follow the verdict if the chosen plan holds seed back.
+fn risks(rows: [Outlook], chosen: Size) -> Text {
+  require chosen < rows.size
+  claim result.is_empty() == (rows[chosen].plan.held_back == 0)
+
+  if rows[chosen].plan.held_back == 0 { return "" }
+
+  unsown = advice.with_gaps_unsown(rows, rows[chosen].plan)
+  (odds, filled) = (unsown.odds.text(), with_one_decimal(unsown.filled_tenths))
+  "\nIf the gaps go unsown, the odds are {odds}, with {filled} holes filled on average."
 }
 
 fn comparison(rows: [Outlook], chosen: Size) -> Text {

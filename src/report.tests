@@ -191,7 +191,14 @@ fn expect_a_plan_to_follow(situation: Situation) {
   expect reading.sown + reading.held_back + reading.spare == situation.jar
   expect reading.holes == situation.holes
   expect reading.gap_lines.is_empty() == (reading.held_back == 0)
+  expect closing.contains("If the gaps go unsown") == (reading.held_back > 0)
   if reading.held_back == 0 { return }
+
+  [unsown] = rows.filter(row => row.size == 6 and row[1] == sown and row[2] == "0")
+    else panic("just one other row has the same first sowing")
+  expect closing.ends_with(
+    "\nIf the gaps go unsown, the odds are {unsown[3]}, with {unsown[4]} holes filled on average."
+  )
 
   // The odds count on all that was held back, up to the limit in the row's name.
   limit = read_limit(name)
