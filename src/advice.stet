@@ -222,3 +222,62 @@ pub fn with_gaps_unsown(rows: [Outlook], plan: Plan) -> Outlook {
   rows.first_where(row => row.plan.first == plan.first and row.plan.held_back == 0)
     else panic("each first sowing is also compared with nothing held back")
 }
+
+// Returns the lowest whole percent of late survival at which the chosen plan, with its own limit,
+// would still be chosen over every row that holds nothing back.
+pub fn break_even(situation: Situation, rows: [Outlook], chosen: Size) -> Int {
+  require chosen < rows.size and rows[chosen].plan.held_back > 0
+  claim 1 <= result <= 100
+  claim still_wins(outlook(situation.at_late_percent(result), rows[chosen].plan), rows, chosen)
+  claim result == 1
+    or not still_wins(
+      outlook(situation.at_late_percent(result - 1), rows[chosen].plan),
+      rows,
+      chosen,
+    )
+
+  // A higher late survival never lowers the odds or the holes filled, and uses the same seed. So
+  // the range can be halved. At 0% the plan's row is left out.
+  var loses_at = 0, wins_at = 101
+  while wins_at - loses_at > 1 {
+    percent = (loses_at + wins_at) / 2
+    tried = outlook(situation.at_late_percent(percent), rows[chosen].plan)
+    if tried.beats_holding_nothing(rows, chosen) { wins_at = percent } else { loses_at = percent }
+  }
+
+  if wins_at > 100 {
+    panic("the chosen plan would also win if every late sprout survived")
+  }
+
+  wins_at
+}
+
+fn Situation.at_late_percent(self, percent: Int) -> Situation {
+  require 0 <= percent <= 100
+  claim result.late().survival == F64(percent) / 100.0
+  claim result.late().chance == @late().chance
+  claim Situation { ..result, late_survival: @late_survival } == self
+
+  Situation { ..self, late_survival: F64(percent) / 100.0 }
+}
+
+// With `tried` in this position, no row that holds nothing back does better, or ties from above it.
+spec fn still_wins(tried: Outlook, rows: [Outlook], position: Int) -> Bool {
+  every index, row in rows {
+    if row.plan.held_back == 0 {
+      shows_better(tried, row) or (position < index and not shows_better(row, tried))
+    }
+  }
+}
+
+fn Outlook.beats_holding_nothing(self, rows: [Outlook], position: Size) -> Bool {
+  claim result == still_wins(self, rows, position)
+
+  for index, row in rows {
+    if row.plan.held_back > 0 { continue }
+    is_ahead = if position < index { not row.beats(self) } else { @beats(row) }
+    if not is_ahead { return false }
+  }
+
+  true
+}

@@ -36,6 +36,7 @@ const usual_report = """
 
   Odds of at least 80 filled holes: 99.5%.
   If the gaps go unsown, the odds are under 0.1%, with 57.3 holes filled on average.
+  This plan beats holding nothing back as long as at least 41% of late sprouts survive.
   """
 
 test "prints the whole report" with scenarios {
@@ -77,6 +78,7 @@ test "a full jar and poor growth put up to six seeds in a gap" with scenarios {
 
       Odds of at least 40 filled holes: 79.6%.
       If the gaps go unsown, the odds are under 0.1%, with 24.7 holes filled on average.
+      This plan beats holding nothing back as long as at least 1% of late sprouts survive.
 
       """
     expect run_command("--sprouted 14 --seeds 300 --holes 50 --survival 30%")
@@ -115,6 +117,7 @@ test "each row has its own limit, and the list of gaps has the chosen row's" wit
 
       Odds of at least 16 filled holes: 77.2%.
       If the gaps go unsown, the odds are 1.6%, with 10.0 holes filled on average.
+      This plan beats holding nothing back as long as at least 13% of late sprouts survive.
 
       """
     expect run_command("--sprouted 12 --seeds 80 --holes 20 --survival 50%")
@@ -151,6 +154,7 @@ test "no more than three go in a gap where three do as well" with scenarios {
 
       Odds of at least 16 filled holes: over 99.9%.
       If the gaps go unsown, the odds are 68.3%, with 16.3 holes filled on average.
+      This plan beats holding nothing back as long as at least 30% of late sprouts survive.
 
       """
     expect run_command("--sprouted 17 --seeds 200 --holes 20 --survival 70%")
@@ -189,6 +193,7 @@ test "when the odds round to nothing, the limit is the one that fills the most h
       Odds of at least 8 filled holes: under 0.1%.
       No plan here is likely to reach that, so this is the one that fills the most holes.
       If the gaps go unsown, the odds are under 0.1%, with 0.3 holes filled on average.
+      This plan beats holding nothing back as long as at least 2% of late sprouts survive.
 
       """
     expect run_command("--sprouted 1 --seeds 100 --holes 10 --survival 10%")
@@ -264,6 +269,7 @@ test "three gaps that take all six held seeds aren't offered a third" with scena
 
       Odds of at least 8 filled holes: 76.3%.
       If the gaps go unsown, the odds are 14.2%, with 5.7 holes filled on average.
+      This plan beats holding nothing back as long as at least 32% of late sprouts survive.
 
       """)
   })
@@ -468,5 +474,164 @@ test "a late figure next to 0% or 100% isn't repeated as either" with scenarios 
       Late sprouts: under 0.0000000001% survive.
       Chance that the gaps can be sown: over 99.9999999999%.
       """)
+  })
+}
+
+test "a poor late survival moves the plan and the limits" with scenarios {
+  with_tool(() => {
+    expected = """
+      Test: 17 of 20 seeds sprouted.
+      The chance that a seed from the jar sprouts is 81.8%.
+      Nine times in ten, the jar's true rate is between 67.1% and 93.2%.
+
+      Field: 100 holes, where 70% of sprouts survive.
+      Late sprouts: 35% survive.
+      Jar: 250 seeds.
+      Enough: 80 filled holes.
+
+                                    Sown  Held     Odds of       Average    Average
+         Seeds in each hole        first  back      enough  holes filled  seed used
+         1                           100     0  under 0.1%          57.3      100.0
+         1, then up to 4 per gap     100   150       83.0%          85.9      246.1
+         2                           200     0       66.3%          81.4      200.0
+      >  2, then fill gaps           200    50       95.7%          91.5      245.3
+         3 in some, 2 in the rest    250     0       89.9%          86.6      250.0
+
+      Plan
+      - Sow 2 seeds per hole in 100 holes.
+      - Hold back 50 seeds for the gaps.
+      - Once the seedlings are established, count the holes that have none, and sow those:
+          1 to 16 gaps    3 seeds in each
+          17 to 25 gaps   2 seeds in each, then a third while the seed lasts
+          26 to 50 gaps   1 seed in each, then a second while the seed lasts
+          51 to 100 gaps  1 seed in each while the seed lasts
+
+      Odds of at least 80 filled holes: 95.7%.
+      If the gaps go unsown, the odds are 66.3%, with 81.4 holes filled on average.
+      This plan beats holding nothing back as long as at least 21% of late sprouts survive.
+
+      """
+    expect run_command("{field} --survival 70% --late-survival 35%")
+      == CommandResult { stdout: expected }
+  })
+}
+
+test "a later sowing that may not happen lowers the odds and the seed used" with scenarios {
+  with_tool(() => {
+    expected = """
+      Test: 17 of 20 seeds sprouted.
+      The chance that a seed from the jar sprouts is 81.8%.
+      Nine times in ten, the jar's true rate is between 67.1% and 93.2%.
+
+      Field: 100 holes, where 70% of sprouts survive.
+      Chance that the gaps can be sown: 80%.
+      Jar: 250 seeds.
+      Enough: 80 filled holes.
+
+                                    Sown  Held     Odds of       Average    Average
+         Seeds in each hole        first  back      enough  holes filled  seed used
+         1                           100     0  under 0.1%          57.3      100.0
+         1, then fill gaps           100   150       79.6%          88.3      200.8
+         2                           200     0       66.3%          81.4      200.0
+      >  2, then fill gaps           200    50       92.8%          93.8      236.2
+         3 in some, 2 in the rest    250     0       89.9%          86.6      250.0
+
+      Plan
+      - Sow 2 seeds per hole in 100 holes.
+      - Hold back 50 seeds for the gaps.
+      - Once the seedlings are established, count the holes that have none, and sow those:
+          1 to 16 gaps    3 seeds in each
+          17 to 25 gaps   2 seeds in each, then a third while the seed lasts
+          26 to 50 gaps   1 seed in each, then a second while the seed lasts
+          51 to 100 gaps  1 seed in each while the seed lasts
+
+      Odds of at least 80 filled holes: 92.8%.
+      If the gaps go unsown, the odds are 66.3%, with 81.4 holes filled on average.
+      This plan beats holding nothing back as long as at least 36% of late sprouts survive.
+
+      """
+    expect run_command("{field} --survival 70% --late-chance 80%")
+      == CommandResult { stdout: expected }
+  })
+}
+
+test "both late figures are repeated in order, and both count" with scenarios {
+  with_tool(() => {
+    expected = """
+      Test: 14 of 20 seeds sprouted.
+      The chance that a seed from the jar sprouts is 68.2%.
+      Nine times in ten, the jar's true rate is between 51.3% and 83.2%.
+
+      Field: 20 holes, where 60% of sprouts survive.
+      Late sprouts: 30% survive.
+      Chance that the gaps can be sown: 90%.
+      Jar: 90 seeds.
+      Enough: 16 filled holes.
+
+                                   Sown  Held  Odds of       Average    Average
+         Seeds in each hole       first  back   enough  holes filled  seed used
+         1                           20     0     0.1%           8.2       20.0
+         1, then up to 6 per gap     20    70    63.5%          15.6       78.0
+         2                           40     0    15.8%          12.9       40.0
+         2, then up to 6 per gap     40    50    82.1%          17.4       75.2
+         3                           60     0    58.4%          15.8       60.0
+      >  3, then up to 5 per gap     60    30    90.7%          18.2       77.7
+
+      Plan
+      - Sow 3 seeds per hole in 20 holes.
+      - Hold back 30 seeds for the gaps.
+      - Once the seedlings are established, count the holes that have none, and sow those:
+          1 to 6 gaps    5 seeds in each
+          7 gaps         4 seeds in each, then a fifth while the seed lasts
+          8 to 10 gaps   3 seeds in each, then a fourth while the seed lasts
+          11 to 15 gaps  2 seeds in each, then a third while the seed lasts
+          16 to 20 gaps  1 seed in each, then a second while the seed lasts
+
+      Odds of at least 16 filled holes: 90.7%.
+      If the gaps go unsown, the odds are 58.4%, with 15.8 holes filled on average.
+      This plan beats holding nothing back as long as at least 1% of late sprouts survive.
+
+      """
+    expect run_command(
+      "--sprouted 14 --seeds 90 --holes 20 --survival 60% --late-chance 90% --late-survival 30%"
+    ) == CommandResult { stdout: expected }
+  })
+}
+
+test "late sprouts may do better than the first" with scenarios {
+  with_tool(() => {
+    expected = """
+      Test: 16 of 20 seeds sprouted.
+      The chance that a seed from the jar sprouts is 77.3%.
+      Nine times in ten, the jar's true rate is between 61.6% and 90.1%.
+
+      Field: 20 holes, where 20% of sprouts survive.
+      Late sprouts: 80% survive.
+      Jar: 100 seeds.
+      Enough: 16 filled holes.
+
+                                   Sown  Held     Odds of       Average    Average
+         Seeds in each hole       first  back      enough  holes filled  seed used
+         1                           20     0  under 0.1%           3.1       20.0
+      >  1, then up to 5 per gap     20    80       99.9%          19.7       98.4
+         2                           40     0  under 0.1%           5.7       40.0
+         2, then up to 4 per gap     40    60       99.7%          19.5       95.2
+         3                           60     0  under 0.1%           7.9       60.0
+         3, then up to 4 per gap     60    40       98.6%          19.2       99.1
+
+      Plan
+      - Sow 1 seed per hole in 20 holes.
+      - Hold back 80 seeds for the gaps.
+      - Once the seedlings are established, count the holes that have none, and sow those:
+          1 to 16 gaps   5 seeds in each
+          17 to 20 gaps  4 seeds in each, then a fifth while the seed lasts
+
+      Odds of at least 16 filled holes: 99.9%.
+      If the gaps go unsown, the odds are under 0.1%, with 3.1 holes filled on average.
+      This plan beats holding nothing back as long as at least 9% of late sprouts survive.
+
+      """
+    expect run_command("--sprouted 16 --seeds 100 --holes 20 --survival 20% --late-survival 80%")
+      == CommandResult { stdout: expected }
   })
 }

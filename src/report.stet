@@ -56,7 +56,7 @@ fn advice_for(situation: Situation) -> Text {
     all = advice.compare(situation)
     best = advice.choose(all)
     instructed = instructions.text(all[best].plan, situation.jar)
-    closing = verdict(all[best], all, situation.enough) + risks(all, best)
+    closing = verdict(all[best], all, situation.enough) + risks(situation, all, best)
     result == comparison(all, best) + "\n\n" + instructed + "\n\n" + closing
   }
 
@@ -72,7 +72,7 @@ fn advice_for(situation: Situation) -> Text {
   rows = advice.compare(situation)
   chosen = advice.choose(rows)
   steps = instructions.text(rows[chosen].plan, situation.jar)
-  ending = verdict(rows[chosen], rows, situation.enough) + risks(rows, chosen)
+  ending = verdict(rows[chosen], rows, situation.enough) + risks(situation, rows, chosen)
   [comparison(rows, chosen), steps, ending].join("\n\n")
 }
 
@@ -93,15 +93,29 @@ fn verdict(row: Outlook, rows: [Outlook], enough: Int) -> Text {
 }
 
 // Returns the lines that follow the verdict if the chosen plan holds seed back.
-fn risks(rows: [Outlook], chosen: Size) -> Text {
+fn risks(situation: Situation, rows: [Outlook], chosen: Size) -> Text {
   require chosen < rows.size
   claim result.is_empty() == (rows[chosen].plan.held_back == 0)
+  claim if rows[chosen].plan.held_back > 0 {
+    row = advice.with_gaps_unsown(rows, rows[chosen].plan)
+    result.starts_with(
+      "\nIf the gaps go unsown, the odds are {row.odds.text()}, with {with_one_decimal(row.filled_tenths)} holes"
+    )
+      and result.ends_with(
+        " at least {advice.break_even(situation, rows, chosen)}% of late sprouts survive."
+      )
+  }
 
   if rows[chosen].plan.held_back == 0 { return "" }
 
   unsown = advice.with_gaps_unsown(rows, rows[chosen].plan)
   (odds, filled) = (unsown.odds.text(), with_one_decimal(unsown.filled_tenths))
-  "\nIf the gaps go unsown, the odds are {odds}, with {filled} holes filled on average."
+  percent = advice.break_even(situation, rows, chosen)
+  """
+
+    If the gaps go unsown, the odds are {odds}, with {filled} holes filled on average.
+    This plan beats holding nothing back as long as at least {percent}% of late sprouts survive.
+    """
 }
 
 fn comparison(rows: [Outlook], chosen: Size) -> Text {

@@ -9,11 +9,16 @@ test "any situation gets a report, which never promises enough holes" (
   extra_holes: u8,
   spare_holes: u8,
   survival: binomial.Chance,
+  late_survival: binomial.Chance?,
+  late_chance: binomial.Chance?,
 ) {
   holes = 1 + Int(extra_holes)
   enough = max(holes - spare_holes, 1)
-  printed = report(Situation { cloth, jar, holes, survival, enough })
-  for line in printed.lines().filter(line => not line.starts_with("Field:")) {
+  printed = report(Situation { cloth, jar, holes, survival, enough, late_survival, late_chance })
+
+  // These lines give a chance that's an input, and no odds.
+  inputs = ["Field:", "Late sprouts:", "Chance that the gaps can be sown:", "This plan beats"]
+  for line in printed.lines().filter(line => not inputs.any(start => line.starts_with(start))) {
     expect not line.contains("100%") and not line.contains("100.0%")
   }
 }
@@ -196,9 +201,10 @@ fn expect_a_plan_to_follow(situation: Situation) {
 
   [unsown] = rows.filter(row => row.size == 6 and row[1] == sown and row[2] == "0")
     else panic("just one other row has the same first sowing")
-  expect closing.ends_with(
-    "\nIf the gaps go unsown, the odds are {unsown[3]}, with {unsown[4]} holes filled on average."
-  )
+  [.., if_unsown, break_even] = closing.lines() else panic("two lines follow the odds")
+  expect if_unsown
+    == "If the gaps go unsown, the odds are {unsown[3]}, with {unsown[4]} holes filled on average."
+  expect break_even.starts_with("This plan beats holding nothing back as long as at least ")
 
   // The odds count on all that was held back, up to the limit in the row's name.
   limit = read_limit(name)
@@ -242,11 +248,21 @@ test "any test and any survival get a plan that can be followed" (
   extra_holes: u8,
   spare_holes: u8,
   survival: binomial.Chance,
+  late_survival: binomial.Chance?,
+  late_chance: binomial.Chance?,
 ) {
   if survival == 0.0 { return }
   holes = 1 + Int(extra_holes)
   enough = max(holes - spare_holes, 1)
-  expect_a_plan_to_follow(Situation { cloth, jar, holes, survival, enough })
+  expect_a_plan_to_follow(Situation {
+    cloth,
+    jar,
+    holes,
+    survival,
+    enough,
+    late_survival,
+    late_chance,
+  })
 }
 
 // Returns what a row's cells say, in an order that makes the best plan the greatest.
