@@ -3,6 +3,7 @@
 // Once the jar's sprouting rate is fixed, the holes are independent. So each result is worked out
 // for the whole season at one rate, and only then averaged over the rates. Averaging the rate first
 // would give every hole a jar of its own, and hide the risk that the whole jar is poor.
+import parallel
 import ./binomial { Chance, Tries }
 import ./plans { Group, Plan, Sowing }
 import ./quadrature
@@ -54,11 +55,10 @@ pub fn forecast(
   // The time and the memory grow with these seeds, which are limited however full the jar is.
   claim before quadrature.nodes(_, seeds) { seeds <= 9_000_000 }
 
+  nodes = quadrature.nodes(quality, plan.seeds_needed())
+  seasons = parallel.map(nodes, node => season(plan, node.rate, survival, late, enough))
   var average = Forecast.zero()
-  for node in quadrature.nodes(quality, plan.seeds_needed()) {
-    average.add(node.weight, season(plan, node.rate, survival, late, enough))
-  }
-
+  for index, node in nodes { average.add(node.weight, seasons[index]) }
   average
 }
 
