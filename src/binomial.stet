@@ -18,6 +18,8 @@ pub fn Tries.mean(self) -> F64 {
   F64(@count) * @chance
 }
 
+fn Tries.variance(self) -> F64 { @mean() * (1.0 - @chance) }
+
 pub fn Tries.distribution(self) -> Distribution {
   // No outcome has more successes than there are tries.
   claim 0 <= result.fewest and result.fewest + result.chances.size - 1 <= @count
@@ -26,10 +28,11 @@ pub fn Tries.distribution(self) -> Distribution {
   // and powers that a float can't hold.
   likeliest = (F64(@count + 1) * @chance).to_int_clamped(0, @count)
   odds = @chance / (1.0 - @chance)
-  var weights: List<F64> = [1.0], weight = 1.0, fewest = likeliest
+  var weights: List<F64> = [1.0], weight = 1.0, total = 1.0, fewest = likeliest
   while fewest > 0 and weight > negligible {
     weight *= F64(fewest) / (F64(@count - fewest + 1) * odds)
     weights.push(weight)
+    total += weight
     fewest -= 1
   }
 
@@ -39,11 +42,12 @@ pub fn Tries.distribution(self) -> Distribution {
   while most < @count and weight > negligible {
     weight *= F64(@count - most) * odds / F64(most + 1)
     weights.push(weight)
+    total += weight
     most += 1
   }
 
-  total = weights.sum()
-  for edit share in weights { share /= total }
+  scale = 1.0 / total
+  for edit share in weights { share *= scale }
   Distribution { fewest, chances: weights }
 }
 
@@ -51,9 +55,10 @@ pub fn Tries.distribution(self) -> Distribution {
 pub fn chance_of_at_least(needed: Int, first: Tries, second: Tries) -> F64 {
   if needed <= 0 { return 1.0 }
 
-  // Hoeffding's inequality says when the mean is so far from `needed` that the outcome is settled.
+  // Bernstein's inequality says when the mean is so far from `needed` that the outcome is settled.
   margin = first.mean() + second.mean() - (F64(needed) - 0.5)
-  if 2.0 * margin * margin > -negligible.ln() * F64(first.count + second.count) {
+  spread = first.variance() + second.variance() + margin.abs() / 3.0
+  if margin * margin > -2.0 * negligible.ln() * spread {
     return if margin > 0.0 { 1.0 } else { 0.0 }
   }
 

@@ -39,6 +39,16 @@ test "is right on both sides of where the outcome counts as settled" {
   expect is_close(chance_of_at_least(needed, first, second), model(needed, [first, second]))
 }
 
+// The variance is small here, but one tail is long.
+test "is right on both sides of settled when the tries nearly all fail, or nearly all succeed" {
+  rare = each(0.0001, 0.01, 0.1)
+  chance = each(rare, 1.0 - rare)
+  (first, second) = (Tries { count: 120, chance }, Tries { count: 80, chance })
+  for needed in 0..202 {
+    expect is_close(chance_of_at_least(needed, first, second), model(needed, [first, second]))
+  }
+}
+
 test "sure and hopeless tries have one outcome" {
   sure = Tries { count: 5, chance: 1.0 }
   hopeless = Tries { count: 5, chance: 0.0 }
