@@ -28,6 +28,38 @@ pub fn forecast(
   late: Late,
   enough: Size,
 ) -> Forecast {
+  // The average is exact only if it allows for the seeds of both sowings.
+  claim before quadrature.nodes(belief, seeds) {
+    belief == quality and seeds >= plan.first.seeds + plan.held_back
+  }
+
+  // The time and the memory grow with these seeds, which are limited however full the jar is.
+  claim before quadrature.nodes(_, seeds) { seeds <= 9_000_000 }
+
+  nodes = quadrature.nodes(quality, plan.seeds_needed())
+  seasons = parallel.map(nodes, node => season(plan, node.rate, survival, late, enough))
+
+  // What's claimed of a season below holds for this plan, at every rate in the average.
+  prove every index, node in nodes {
+    identical(seasons[index], season(plan, node.rate, survival, late, enough))
+  }
+
+  var average = Forecast.zero()
+  for index, node in nodes { average.add(node.weight, seasons[index]) }
+  average
+}
+
+fn Forecast.zero() -> Forecast {
+  Forecast { chance_of_enough: 0.0, mean_filled: 0.0, mean_seeds_used: 0.0 }
+}
+
+fn Forecast.add(edit self, weight: F64, other: Forecast) {
+  @chance_of_enough += weight * other.chance_of_enough
+  @mean_filled += weight * other.mean_filled
+  @mean_seeds_used += weight * other.mean_seeds_used
+}
+
+fn season(plan: Plan, rate: Chance, survival: Chance, late: Late, enough: Size) -> Forecast {
   // Each hole counts toward `enough` just once: as filled by the first sowing, or as one try in the
   // last.
   claim before binomial.chance_of_at_least(still_needed, light, heavy) {
@@ -47,36 +79,13 @@ pub fn forecast(
   // Neither sowing has more tries than the field has holes, however many seeds it has.
   claim before binomial.Tries.distribution(tries) { tries.count <= plan.first.holes }
 
-  // The average is exact only if it allows for the seeds of both sowings.
-  claim before quadrature.nodes(belief, seeds) {
-    belief == quality and seeds >= plan.first.seeds + plan.held_back
-  }
-
-  // The time and the memory grow with these seeds, which are limited however full the jar is.
-  claim before quadrature.nodes(_, seeds) { seeds <= 9_000_000 }
-
-  nodes = quadrature.nodes(quality, plan.seeds_needed())
-  seasons = parallel.map(nodes, node => season(plan, node.rate, survival, late, enough))
-  var average = Forecast.zero()
-  for index, node in nodes { average.add(node.weight, seasons[index]) }
-  average
-}
-
-fn Forecast.zero() -> Forecast {
-  Forecast { chance_of_enough: 0.0, mean_filled: 0.0, mean_seeds_used: 0.0 }
-}
-
-fn Forecast.add(edit self, weight: F64, other: Forecast) {
-  @chance_of_enough += weight * other.chance_of_enough
-  @mean_filled += weight * other.mean_filled
-  @mean_seeds_used += weight * other.mean_seeds_used
-}
-
-fn season(plan: Plan, rate: Chance, survival: Chance, late: Late, enough: Size) -> Forecast {
   // Every hole, in both sowings, is sown from the same jar. Each sowing has its own survival.
   claim before filled_holes(_, chance) {
-    chance
-      == rate * if plan.held_back > 0 and last_sowing called { late.survival } else { survival }
+    if plan.held_back == 0 or filled_holes never called {
+      chance == rate * survival
+    } else {
+      chance == rate * late.survival
+    }
   }
 
   // A seed grows if it both sprouts and survives.
@@ -103,6 +112,21 @@ fn season(plan: Plan, rate: Chance, survival: Chance, late: Late, enough: Size) 
   }
 
   total
+}
+
+pub proof fn holding_nothing_ignores_the_late_figures(
+  plan: Plan,
+  rate: Chance,
+  survival: Chance,
+  late: Late,
+  other: Late,
+  enough: Size,
+) {
+  require plan.held_back == 0
+  claim identical(
+    season(plan, rate, survival, late, enough),
+    season(plan, rate, survival, other, enough),
+  )
 }
 
 fn last_sowing(sowing: Sowing, growth: Chance, still_needed: Int) -> Forecast {

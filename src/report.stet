@@ -98,12 +98,10 @@ fn risks(situation: Situation, rows: [Outlook], chosen: Size) -> Text {
   claim result.is_empty() == (rows[chosen].plan.held_back == 0)
   claim if rows[chosen].plan.held_back > 0 {
     row = advice.with_gaps_unsown(rows, rows[chosen].plan)
-    result.starts_with(
-      "\nIf the gaps go unsown, the odds are {row.odds.text()}, with {with_one_decimal(row.filled_tenths)} holes"
-    )
-      and result.ends_with(
-        " at least {advice.break_even(situation, rows, chosen)}% of late sprouts survive."
-      )
+    holes = with_one_decimal(row.filled_tenths)
+    lowest = advice.break_even(situation, rows, chosen)
+    result.starts_with("\nIf the gaps go unsown, the odds are {row.odds.text()}, with {holes} ")
+      and result.ends_with(" at least {lowest}% of late sprouts survive.")
   }
 
   if rows[chosen].plan.held_back == 0 { return "" }
