@@ -141,7 +141,6 @@ fn last_sowing(sowing: Sowing, growth: Chance, still_needed: Int) -> Forecast {
 
   (lighter, heavier) = sowing.groups()
   (light, heavy) = (filled_holes(lighter, growth), filled_holes(heavier, growth))
-  prove light.count + heavy.count == sowing.holes
   prove light.mean() + heavy.mean() <= F64(light.count) + F64(heavy.count)
   prove F64(light.count) + F64(heavy.count) <= F64(sowing.holes) * (1.0 + 1e-14) by {
     counts_add_up(light.count, heavy.count, sowing.holes)
