@@ -12,6 +12,15 @@ expect_line() {
 expect_line '^   1 +100,000 +0 +36\.0% +66,666\.7 +100,000\.0$'
 expect_line '3, then fill gaps +300,000 +50,000 '
 
+# If a share q of the jar fails, a late seed fails with chance (1 + q) / 2. So after three seeds and
+# then six, the share of holes that stay empty is q^3 ((1 + q) / 2)^6, or q^3 if the gaps go unsown.
+# These figures come from averaging the two over q, which has the density 2 - 2q.
+"$PROGRAM" --sprouted 1 --tested 1 --seeds 900000 --holes 100000 --survival 100% \
+  --late-survival 50% --late-chance 50% > out
+expect_line '^>  3, then up to 6 per gap +300,000 +600,000 +88\.4% +93,049\.4 +330,000\.0$'
+expect_line '^If the gaps go unsown, the odds are 82\.8%, with 90,000\.0 holes filled on average\.$'
+expect_line ' at least 1% of late sprouts survive\.$'
+
 largest_jar=72057594037927936
 "$PROGRAM" --sprouted 1000 --tested 1000 --seeds $largest_jar --holes 100 --survival 1 > out
 expect_line '^Odds of at least 80 filled holes: over 99\.9%\.$'
