@@ -36,6 +36,8 @@ Plan
     76 to 100 gaps  1 seed in each, then a second while the seed lasts
 
 Odds of at least 80 filled holes: 99.5%.
+If the gaps go unsown, the odds are under 0.1%, with 57.3 holes filled on average.
+This plan beats holding nothing back as long as at least 41% of late sprouts survive.
 ```
 
 | Option | What it is |
@@ -52,14 +54,21 @@ Odds of at least 80 filled holes: 99.5%.
 A wrong option exits with 2, and so do more than 1,000,000 holes or more than 1,000 seeds tested.
 
 With a full jar, on four cores, a field of 10,000 holes takes about 2 seconds, one of 100,000 about
-15 seconds, and one of a million about 2 minutes. The slowest million that was found took over 7
-minutes, in 4 MB of memory. One core takes two or three times as long.
+15 seconds, and one of a million about 2 minutes. A survival near 30% can take twice that. The
+slowest million that was found took over 7 minutes, in 6 MB of memory. One core takes two or three
+times as long.
 
 ## If the later sowing may do worse
 Late seedlings are shaded, and the rains may end first. With `--late-survival 35%`, the plan above
 falls to 80.3%, and "2, then fill gaps" is chosen, at 95.7%. `--late-chance` is one event for the
 whole field: either the gaps are all sown, or the held seed stays in the jar and doesn't count as
 used. Every row's odds and averages allow for both. If either is 0, no row fills gaps.
+
+Those two figures are often guesses, so a plan that holds seed back always ends with what that
+risks: its figures if the gaps go unsown, and its break-even. That's the lowest whole percent of late
+survival at which it would still be chosen over every row that holds nothing back, with its own
+limit for a gap and the same late chance. At that percent, another plan that fills gaps may be better
+still.
 
 ## What the odds mean
 The jar has one sprouting rate, which the test only hints at. The odds are worked out for the whole
@@ -74,9 +83,9 @@ weather that hits every hole at once. NOTES.md lists the assumptions.
 ## What's proved, and what's tested
 Proved for every input that gets an answer:
 - **The jar.** No plan uses more seed than the jar holds, counting the later sowing, whatever its
-  limit for a gap and however many gaps there are. The printed steps account for each seed in the
-  jar just once, as sown, held back or spare, and for each hole just once. Each step is worded with
-  the numbers that were added up. The odds of filling gaps count on just the seed that was held
+  limit for a gap, its number of gaps and the late figures. The printed steps account for each seed
+  in the jar just once, as sown, held back or spare, and for each hole just once. Each step is worded
+  with the numbers that were added up. The odds of filling gaps count on just the seed that was held
   back, up to the plan's limit in each gap.
 - **The gaps.** Each possible number of gaps is in just one range of the list. What a range asks for
   outright never needs more seed than was held back, and anything more is worded "while the seed
@@ -91,14 +100,23 @@ Proved for every input that gets an answer:
   more sprouted seed. No plan's odds are worded as 100%. They're 0% exactly when the jar has fewer
   seeds than enough, or no sprout survives.
 - **The choice.** One, two and three per hole are all compared as far as the jar goes, and so is
-  filling gaps after each if seed is left. A plan's odds and averages are its forecast's, rounded to
-  one decimal place, and it's those that are compared. No plan has better odds than the chosen one.
-  If they round to nothing, it fills the most holes of those with equal odds. After that it uses the
-  least seed, and then it's listed first.
+  filling gaps after each if seed is left, unless a late figure is 0. Then no row holds seed back. A
+  plan's odds and averages are its forecast's, rounded to one decimal place, and it's those that are
+  compared. No plan has better odds than the chosen one. If they round to nothing, it fills the most
+  holes of those with equal odds. After that it uses the least seed, and then it's listed first.
 - **The limit for a gap.** A row that fills gaps is worked out with limits of three, four, five and
   six, each holding back what's left up to that limit for each hole. None of them shows better odds
   than the row does, or wins a tie by the rule above, and every smaller limit does worse. The row's
   figures, the end of its name and its list of gaps all come from the one plan with that limit.
+- **The late figures.** Every row's forecast is given the late survival and the late chance that
+  were read, or their defaults. At each sprouting rate, the first sowing has `--survival`, the later
+  one has the late survival, and a plan that holds nothing back does the same whatever the late
+  figures. That its average over the rates is unchanged too is only tested.
+- **What holding back risks.** The two closing lines are there just when the chosen plan holds seed
+  back. The first has the figures of the row with the same first sowing and nothing held back. At the
+  break-even, the plan beats every row that holds nothing back, by the rule above. If that's 2% or
+  more, at one percent less it doesn't. That it wins at every higher percent, and at no lower one
+  down to 0%, is only tested.
 - **The report.** Unless the options are refused, the command prints the advice for the numbers that
   were read. If it has a plan, just one row is marked `>`, and that row, the steps and the closing
   odds all belong to the chosen plan. The proof follows the table as far as each row's cells.
@@ -108,7 +126,10 @@ Only tested:
   that both sowings use the same rate, and that as many rates are averaged as the method calls for,
   but not that the rates, their weights or the sums are right. The results are compared, to about 11
   digits, with a model that follows each seed in up to 4 holes, a second model for 40 holes, exact
-  fractions for 100, and closed formulas for up to 5,000.
+  fractions for 100, and closed formulas for up to 5,000. Both models cover the late figures.
+- How the late chance is counted, and that a lower late survival or late chance never gives a plan
+  better odds.
+- What the report says when it has no plan, such as to wait and sow later.
 - That a figure of exactly a half is rounded up, so that equal plans tie.
 - The report's opening lines: the numbers that it repeats, the chance that a seed sprouts, including
   after a perfect test, and the range for the jar's true rate.
@@ -124,3 +145,5 @@ Checked on every run:
 - The options are in range, or the command exits with 2.
 - A chance that's about to be shown rounds to between 0% and 100%. If it didn't, the command would
   stop without printing a report, as it would at an overflow.
+- A plan that holds seed back has a break-even of 100% or less, and a row with the same first sowing
+  that holds nothing back. If it didn't, the command would stop in the same way.
