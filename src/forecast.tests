@@ -1,4 +1,3 @@
-import arrays
 import math
 import ./helpers { is_close }
 import ./plans { Holes }
@@ -38,7 +37,12 @@ fn model(take now: Season, survival: F64, late: Late, enough: Int) -> [F64; 3] {
     to_sow = deal(now.held_back, holes.filter(hole => now.seedlings[hole] == 0), now.gap_limit)
     sown = model(Season { ..now, to_sow, held_back: 0 }, late.survival, late, enough)
     unsown = model(Season { ..now, held_back: 0 }, late.survival, late, enough)
-    return arrays.map([0, 1, 2], at => late.chance * sown[at] + (1.0 - late.chance) * unsown[at])
+    var either = [0.0; 3]
+    for at in 0..3 {
+      either[at] = late.chance * sown[at] + (1.0 - late.chance) * unsown[at]
+    }
+
+    return either
   }
 
   hole = now.to_sow.pop() else {
