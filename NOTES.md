@@ -62,8 +62,9 @@ None.
 - Odds are shown as 0% only if enough can't happen: there are fewer seeds than that, or no sprout
   survives. Otherwise they run from "under 0.1%" to "over 99.9%".
 - `--survival`, `--late-survival` and `--late-chance` are each a percentage with its sign, or a
-  fraction from 0 to 1. A bare 70 is refused. The report repeats each one that's given to ten decimal
-  places, but never rounds it to 0% or 100%.
+  fraction from 0 to 1. A bare 70 is refused. The report repeats each one that's given to ten
+  decimal places, but never rounds it to 0% or 100%.
 - With an empty jar, or else a survival of 0, the report says so and gives no plan. With a survival
-  of 0 it says to wait and sow later if both late figures are above 0, and otherwise to keep the seed.
+  of 0 it says to wait and sow later if both late figures are above 0, and otherwise to keep the
+  seed.
 - A repeated option takes its last value.

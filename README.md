@@ -65,10 +65,10 @@ whole field: either the gaps are all sown, or the held seed stays in the jar and
 used. Every row's odds and averages allow for both. If either is 0, no row fills gaps.
 
 Those two figures are often guesses, so a plan that holds seed back always ends with what that
-risks: its figures if the gaps go unsown, and its break-even. That's the lowest whole percent of late
-survival at which it would still be chosen over every row that holds nothing back, with its own
-limit for a gap and the same late chance. At that percent, another plan that fills gaps may be better
-still.
+risks: its figures if the gaps go unsown, and its break-even. That's the lowest whole percent of
+late survival at which it would still be chosen over every row that holds nothing back, with its own
+limit for a gap and the same late chance. At that percent, another plan that fills gaps may be
+better still.
 
 ## What the odds mean
 The jar has one sprouting rate, which the test only hints at. The odds are worked out for the whole
@@ -84,9 +84,9 @@ weather that hits every hole at once. NOTES.md lists the assumptions.
 Proved for every input that gets an answer:
 - **The jar.** No plan uses more seed than the jar holds, counting the later sowing, whatever its
   limit for a gap, its number of gaps and the late figures. The printed steps account for each seed
-  in the jar just once, as sown, held back or spare, and for each hole just once. Each step is worded
-  with the numbers that were added up. The odds of filling gaps count on just the seed that was held
-  back, up to the plan's limit in each gap.
+  in the jar just once, as sown, held back or spare, and for each hole just once. Each step is
+  worded with the numbers that were added up. The odds of filling gaps count on just the seed that
+  was held back, up to the plan's limit in each gap.
 - **The gaps.** Each possible number of gaps is in just one range of the list. What a range asks for
   outright never needs more seed than was held back, and anything more is worded "while the seed
   lasts". A range offers that further seed just when some number of its gaps would get one. Setting
@@ -113,9 +113,9 @@ Proved for every input that gets an answer:
   one has the late survival, and a plan that holds nothing back does the same whatever the late
   figures. That its average over the rates is unchanged too is only tested.
 - **What holding back risks.** The two closing lines are there just when the chosen plan holds seed
-  back. The first has the figures of the row with the same first sowing and nothing held back. At the
-  break-even, the plan beats every row that holds nothing back, by the rule above. If that's 2% or
-  more, at one percent less it doesn't. That it wins at every higher percent, and at no lower one
+  back. The first has the figures of the row with the same first sowing and nothing held back. At
+  the break-even, the plan beats every row that holds nothing back, by the rule above. If that's 2%
+  or more, at one percent less it doesn't. That it wins at every higher percent, and at no lower one
   down to 0%, is only tested.
 - **The report.** Unless the options are refused, the command prints the advice for the numbers that
   were read. If it has a plan, just one row is marked `>`, and that row, the steps and the closing
