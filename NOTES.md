@@ -1,14 +1,17 @@
 # Notes
 
 ## Open questions about the spec
-None.
+- How should `--plain` word the two ends? The ticket has no case from 95.0% up, or below 5.0% where
+  enough can still happen. Rounding would give "about 10 in 10", which is heard as a certainty and
+  breaks rule 3, and "about 0 in 10", which is heard as no chance at all. For now they read "more
+  than 9 in 10" and "less than 1 in 10".
 
 ## Rules that must always hold
 1. No plan uses more seed than the jar holds, counting the later sowing, whatever its limit for a
    gap, however many gaps there are, and whatever the late figures.
 2. A hole with several seedlings counts as one filled hole.
 3. A perfect test is never taken as proof that every seed will sprout. No odds are shown as 100%,
-   whatever the late figures.
+   whatever the late figures, and no chance is given as 10 in 10.
 4. The odds are exact for one unknown seed quality, which every hole and both sowings share.
 5. No plan in the comparison shows better odds than the one that's recommended.
 6. The row marked `>`, the steps and the closing odds all belong to the recommended plan.
@@ -20,6 +23,10 @@ None.
     one percent less it doesn't.
 11. A lower late survival or late chance never gives any plan better odds, and never changes a row
     that holds nothing back.
+12. `--plain` changes only the wording of three chances: that a seed sprouts, the odds of enough,
+    and the odds if the gaps go unsown. The table, the recommended plan and its steps stay the same.
+13. A chance given in ten always agrees with the percentage that it stands for, and better odds
+    never read as worse.
 
 ## Other rules
 - Before the test, every sprouting rate is taken to be equally likely. That's the same as adding one
@@ -61,6 +68,9 @@ None.
   be just above a late survival such as 20.5% at which the plan already wins.
 - Odds are shown as 0% only if enough can't happen: there are fewer seeds than that, or no sprout
   survives. Otherwise they run from "under 0.1%" to "over 99.9%".
+- With `--plain`, a chance is rounded from its percentage as that's shown, with a half rounded up.
+  Only 0% reads as "none". The sentence about hopeless odds still follows just "under 0.1%", and not
+  everything that reads as "less than 1 in 10".
 - `--survival`, `--late-survival` and `--late-chance` are each a percentage with its sign, or a
   fraction from 0 to 1. A bare 70 is refused. The report repeats each one that's given to ten
   decimal places, but never rounds it to 0% or 100%.
