@@ -34,3 +34,14 @@ pub fn Percent.text(self) -> Text {
     :about(tenths) => "{tenths / 10}.{tenths % 10}%"
   }
 }
+
+// Words the percentage that `text` shows as so many in ten. The ends aren't rounded to 0 or 10,
+// which a household would hear as "never" or "always".
+pub fn Percent.in_ten(self) -> Text {
+  match self {
+    :impossible => "none"
+    :about(tenths) if tenths < 50 => "less than 1 in 10"
+    :about(tenths) if tenths >= 950 => "more than 9 in 10"
+    :about(tenths) => "about {(tenths + 50) / 100} in 10"
+  }
+}
