@@ -2,6 +2,7 @@ import cli
 import io
 import ./advice { Situation }
 import ./binomial { Chance }
+import ./percent { Wording }
 import ./plans { Holes }
 import ./quality { SproutTest, Tested }
 import ./report
@@ -16,6 +17,7 @@ data Options {
   enough: Enough?,                // how many filled holes are enough, or else 80% of them
   late_survival: EnteredChance?,  // the chance that a sprout in a gap survives, or else --survival
   late_chance: EnteredChance?,    // the chance that the gaps can be sown at all, or else 100%
+  plain: Bool,                    // give the chances that are read aloud as so many in ten
 }
   where sprouted <= tested, "--sprouted is more than --tested",
     (enough else holes) <= holes, "--enough is more than --holes"
@@ -72,6 +74,10 @@ fn Options.situation(self) -> Situation {
   }
 }
 
+fn Options.wording(self) -> Wording {
+  if @plain { :in_ten } else { :percentage }
+}
+
 // For a count that's too long for an Int, cli would say only that it's out of range.
 fn naming_the_limit(take error: cli.Error) -> cli.Error {
   if error.reason is not :invalid { return error }
@@ -86,11 +92,11 @@ fn main() -> u8 {
   // Unless the options are refused, it prints the report for the numbers that were entered.
   claim if cli.read never failed {
     any cli.read<Options>(_, _, _, _, _) returned entered {
-      result == 0 and io.printed() == report.report(entered.situation()) + "\n"
+      result == 0 and io.printed() == report.report(entered.situation(), entered.wording()) + "\n"
     }
   }
 
   options = cli.read<Options>("seeds") catch e { return cli.report(naming_the_limit(e)) }
-  Console.print(report.report(options.situation()))
+  Console.print(report.report(options.situation(), options.wording()))
   0
 }

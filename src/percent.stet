@@ -7,6 +7,8 @@ pub type Tenths = Int where 0 <= it <= 1000
 // give one.
 pub type Percent = impossible | about(Tenths)
 
+pub type Wording = percentage | in_ten
+
 // Rounds a chance that's above 0 and below 1, even if a float can't tell it from either.
 pub fn Percent.of_chance(chance: F64) -> Percent {
   claim result is :about(tenths) and (F64(tenths) - 1000.0 * chance).abs() <= 0.5 + 1e-9
@@ -20,6 +22,13 @@ pub fn Percent.rank(self) -> Int {
   match self {
     :impossible => -1
     :about(tenths) => tenths
+  }
+}
+
+pub fn Percent.worded(self, wording: Wording) -> Text {
+  match wording {
+    :percentage => @text()
+    :in_ten => @in_ten()
   }
 }
 

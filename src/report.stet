@@ -3,19 +3,24 @@ import unicode
 import ./advice { Outlook, Situation }
 import ./binomial { Chance }
 import ./instructions
-import ./percent { Percent }
+import ./percent { Percent, Wording }
 import ./plans { Plan }
 import ./quality { Quality, SproutTest }
 
-pub fn report(situation: Situation) -> Text {
-  claim result.ends_with(advice_for(situation))
+// The wording is for the three chances that are read aloud. The rest keep their percentages.
+pub fn report(situation: Situation, wording: Wording) -> Text {
+  claim result.ends_with(advice_for(situation, wording))
 
-  [test_summary(situation.cloth), field_summary(situation), advice_for(situation)].join("\n\n")
+  [
+    test_summary(situation.cloth, wording),
+    field_summary(situation),
+    advice_for(situation, wording),
+  ].join("\n\n")
 }
 
-fn test_summary(cloth: SproutTest) -> Text {
+fn test_summary(cloth: SproutTest, wording: Wording) -> Text {
   quality = Quality.after(cloth)
-  mean = Percent.of_chance(quality.mean()).text()
+  mean = Percent.of_chance(quality.mean()).worded(wording)
   low = Percent.of_chance(quality.quantile(0.05)).text()
   high = Percent.of_chance(quality.quantile(0.95)).text()
   """
@@ -50,13 +55,14 @@ fn entered_text(chance: Chance) -> Text {
   "{(chance.abs() * 100.0).to_fixed(10).without_trailing_zeros()}%"
 }
 
-fn advice_for(situation: Situation) -> Text {
+fn advice_for(situation: Situation, wording: Wording) -> Text {
   // The mark, the steps and the closing odds all belong to the plan that was chosen.
   claim if situation.jar > 0 and situation.survival > 0.0 {
     all = advice.compare(situation)
     best = advice.choose(all)
     instructed = instructions.text(all[best].plan, situation.jar)
-    closing = verdict(all[best], all, situation.enough) + risks(situation, all, best)
+    closing =
+      verdict(all[best], all, situation.enough, wording) + risks(situation, all, best, wording)
     result == comparison(all, best) + "\n\n" + instructed + "\n\n" + closing
   }
 
@@ -72,14 +78,17 @@ fn advice_for(situation: Situation) -> Text {
   rows = advice.compare(situation)
   chosen = advice.choose(rows)
   steps = instructions.text(rows[chosen].plan, situation.jar)
-  ending = verdict(rows[chosen], rows, situation.enough) + risks(situation, rows, chosen)
+  ending =
+    verdict(rows[chosen], rows, situation.enough, wording) + risks(situation, rows, chosen, wording)
   [comparison(rows, chosen), steps, ending].join("\n\n")
 }
 
-fn verdict(row: Outlook, rows: [Outlook], enough: Int) -> Text {
-  claim result.starts_with("Odds of at least {enough.with_noun("filled hole")}: {row.odds.text()}.")
+fn verdict(row: Outlook, rows: [Outlook], enough: Int, wording: Wording) -> Text {
+  claim result.starts_with(
+    "Odds of at least {enough.with_noun("filled hole")}: {row.odds.worded(wording)}."
+  )
 
-  odds = "Odds of at least {enough.with_noun("filled hole")}: {row.odds.text()}."
+  odds = "Odds of at least {enough.with_noun("filled hole")}: {row.odds.worded(wording)}."
   if row.odds is :impossible { return "{odds} The jar has fewer seeds than that." }
   if not row.is_out_of_reach() { return odds }
 
@@ -93,21 +102,22 @@ fn verdict(row: Outlook, rows: [Outlook], enough: Int) -> Text {
 }
 
 // Returns the lines that follow the verdict if the chosen plan holds seed back.
-fn risks(situation: Situation, rows: [Outlook], chosen: Size) -> Text {
+fn risks(situation: Situation, rows: [Outlook], chosen: Size, wording: Wording) -> Text {
   require chosen < rows.size
   claim result.is_empty() == (rows[chosen].plan.held_back == 0)
   claim if rows[chosen].plan.held_back > 0 {
     row = advice.with_gaps_unsown(rows, rows[chosen].plan)
+    chance = row.odds.worded(wording)
     holes = with_one_decimal(row.filled_tenths)
     lowest = advice.break_even(situation, rows, chosen)
-    result.starts_with("\nIf the gaps go unsown, the odds are {row.odds.text()}, with {holes} ")
+    result.starts_with("\nIf the gaps go unsown, the odds are {chance}, with {holes} ")
       and result.ends_with(" at least {lowest}% of late sprouts survive.")
   }
 
   if rows[chosen].plan.held_back == 0 { return "" }
 
   unsown = advice.with_gaps_unsown(rows, rows[chosen].plan)
-  (odds, filled) = (unsown.odds.text(), with_one_decimal(unsown.filled_tenths))
+  (odds, filled) = (unsown.odds.worded(wording), with_one_decimal(unsown.filled_tenths))
   percent = advice.break_even(situation, rows, chosen)
   """
 

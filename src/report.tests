@@ -14,7 +14,9 @@ test "any situation gets a report, which never promises enough holes" (
 ) {
   holes = 1 + Int(extra_holes)
   enough = max(holes - spare_holes, 1)
-  printed = report(Situation { cloth, jar, holes, survival, enough, late_survival, late_chance })
+  situation = Situation { cloth, jar, holes, survival, enough, late_survival, late_chance }
+  printed = report(situation, each(Wording.all))
+  expect not printed.contains("10 in 10")
 
   // These lines give a chance that's an input, and no odds.
   inputs = ["Field:", "Late sprouts:", "Chance that the gaps can be sown:", "This plan beats"]
@@ -33,7 +35,8 @@ test "survival reads as none or all only if it is" (drawn: binomial.Chance) {
 
 test "the range for the jar's rate has two different ends" (cloth: SproutTest) {
   // The range is narrowest when the seeds all did the same.
-  summary = test_summary(SproutTest { ..cloth, sprouted: each(cloth.sprouted, 0, cloth.tested) })
+  sprouted = each(cloth.sprouted, 0, cloth.tested)
+  summary = test_summary(SproutTest { ..cloth, sprouted }, :percentage)
   (_, range) = summary.cut_text(" is between ")
   (low, high) = (range else panic("the summary has a range")).trim_suffix(".").cut_text(" and ")
   expect high is some(odds) and read_odds(low) < read_odds(odds)
@@ -173,7 +176,7 @@ test "a line offers a further seed just when some number of its gaps would get o
 }
 
 fn expect_a_plan_to_follow(situation: Situation) {
-  parts = report(situation).split_text("\n\n").list()
+  parts = report(situation, :percentage).split_text("\n\n").list()
   [_, _, table, steps, closing] = parts else panic("a report with a plan has five parts")
   rows = table.lines()[2..].map(line => cells_in(line))
   marked = rows.filter(row => row[0] == ">")
@@ -292,7 +295,7 @@ test "each row has the figures of the limit in its name, and no other limit read
   for sprouted in [1, 12, 20] {
     for jar in 1..=9 * holes + 1 by holes / 4 + 1 {
       situation = of_twenty(sprouted, jar, holes, survival)
-      table = report(situation).split_text("\n\n").list()[2]
+      table = report(situation, :percentage).split_text("\n\n").list()[2]
       rows = table.lines()[2..].map(line => cells_in(line.trim_prefix(">")))
       candidates = plans.candidates(jar, holes)
       expect rows.size == candidates.size
@@ -336,7 +339,7 @@ test "what's said of the holes that a plan fills is true before they're rounded"
       })
 
       ours = filled[advice.choose(rows)]
-      printed = report(situation)
+      printed = report(situation, :percentage)
       if printed.contains("fills the most holes") {
         expect filled.all(theirs => theirs <= ours)
       } else if printed.contains("No plan here is likely") {

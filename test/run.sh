@@ -13,6 +13,7 @@ expect_text '>  1, then fill gaps           100   150       99.5%'
 expect_text usage
 expect_text '--late-survival CHANCE'
 expect_text '--late-chance CHANCE'
+expect_text '--plain  '
 
 code=0
 "$PROGRAM" --sprouted 21 --seeds 250 --holes 100 --survival 70% 2> out || code=$?
