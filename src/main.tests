@@ -875,3 +875,36 @@ test "--plain words the chance of sprouting in a report with no plan" with scena
       == CommandResult { stdout: expected }
   })
 }
+
+test "--plain never makes a chance sound certain, either way" with scenarios {
+  with_tool(() => {
+    expected = usual_report
+      .replace("sprouts is 81.8%", "sprouts is about 8 in 10")
+      .replace("holes: 99.5%", "holes: more than 9 in 10")
+      .replace("odds are under 0.1%", "odds are less than 1 in 10")
+    expect run_command("{field} --survival 70% --plain") == CommandResult { stdout: "{expected}\n" }
+    expect run_command("{field} --survival 70% --sprouted 20 --plain").stdout
+      .contains("a seed from the jar sprouts is more than 9 in 10.\n")
+    expect run_command("{field} --survival 0% --sprouted 0 --plain").stdout
+      .contains("a seed from the jar sprouts is less than 1 in 10.\n")
+    expect run_command("{field} --survival 10% --plain").stdout
+      .contains("80 filled holes: less than 1 in 10.\nNo plan here is likely to reach that")
+  })
+}
+
+// The chance is 76 in 117, or 64.96%.
+test "--plain works from a percentage that was itself rounded up" with scenarios {
+  with_tool(() => {
+    entered = "--sprouted 75 --tested 115 --seeds 0 --holes 10 --survival 70%"
+    expect run_command(entered).stdout.contains("a seed from the jar sprouts is 65.0%.")
+    expect run_command("{entered} --plain").stdout.contains("the jar sprouts is about 7 in 10.")
+  })
+}
+
+test "--plain takes no value, and may be repeated" with scenarios {
+  with_tool(() => {
+    entered = "{field} --survival 70%"
+    expect run_command("{entered} --plain=yes") == refusal("--plain doesn't take a value")
+    expect run_command("--plain {entered} --plain") == run_command("{entered} --plain")
+  })
+}

@@ -349,3 +349,40 @@ test "what's said of the holes that a plan fills is true before they're rounded"
     }
   }
 }
+
+// Converts a percentage from a report, as the adviser would.
+fn converted(odds: Str) -> Text {
+  if odds == "0%" { return "none" }
+  percentage = read_odds(odds)
+  if percentage < 5.0 { return "less than 1 in 10" }
+  if percentage >= 95.0 { return "more than 9 in 10" }
+  "about {(percentage / 10.0).round()} in 10"
+}
+
+// Returns the line with its chance converted, if it's one of the three that are read aloud.
+fn read_aloud(line: Str) -> Text {
+  for lead in ["from the jar sprouts is ", " filled hole: ", " filled holes: ", ", the odds are "] {
+    (before, some(rest)) = line.cut_text(lead) else continue
+    (number, some(after)) = rest.cut('%') else panic("a percentage follows")
+    return "{before}{lead}{converted("{number}%")}{after}"
+  }
+
+  line
+}
+
+// The field and the jar are small, so that the odds are often far from both ends.
+test "a report in ten is the usual one, with just three chances converted" (
+  cloth: SproutTest,
+  jar: u8,
+  size: u8,
+  spare_holes: u8,
+  survival: binomial.Chance,
+  late_survival: binomial.Chance?,
+  late_chance: binomial.Chance?,
+) {
+  holes = 1 + Int(size) / 4
+  enough = holes - Int(spare_holes) % holes
+  situation = Situation { cloth, jar, holes, survival, enough, late_survival, late_chance }
+  usual = report(situation, :percentage)
+  expect report(situation, :in_ten) == usual.lines().map(line => read_aloud(line)).join("\n")
+}
