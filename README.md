@@ -50,6 +50,7 @@ This plan beats holding nothing back as long as at least 41% of late sprouts sur
 | `--enough N` | how many filled holes are enough, 80% of the holes unless given |
 | `--late-survival CHANCE` | the chance that a sprout from the later sowing survives, the same as `--survival` unless given. It may be higher |
 | `--late-chance CHANCE` | the chance that the gaps can be sown at all, 100% unless given |
+| `--plain` | gives the chances that are read aloud as so many in ten. It takes no value |
 
 A wrong option exits with 2, and so do more than 1,000,000 holes or more than 1,000 seeds tested.
 
@@ -69,6 +70,32 @@ risks: its figures if the gaps go unsown, and its break-even. That's the lowest 
 late survival at which it would still be chosen over every row that holds nothing back, with its own
 limit for a gap and the same late chance. At that percent, another plan that fills gaps may be
 better still.
+
+## Reading it aloud
+With `--plain`, three chances are given as so many in ten: that a seed sprouts, the odds of enough,
+and the odds if the gaps go unsown. For the field above, with `--late-survival 35%`, they read:
+
+```text
+The chance that a seed from the jar sprouts is about 8 in 10.
+Odds of at least 80 filled holes: more than 9 in 10.
+If the gaps go unsown, the odds are about 7 in 10, with 81.4 holes filled on average.
+```
+
+Each comes from the percentage as it's shown without the flag, so the odds can be checked against
+the table. A chance of 64.96% is shown as 65.0%, and so it's "about 7 in 10".
+
+| Percentage | With `--plain` |
+|-|-|
+| 0%, when the jar has fewer seeds than enough | none |
+| "under 0.1%" to 4.9% | less than 1 in 10 |
+| 5.0% to 14.9% | about 1 in 10 |
+| 15.0% to 24.9% | about 2 in 10, and so on |
+| 85.0% to 94.9% | about 9 in 10 |
+| 95.0% to "over 99.9%" | more than 9 in 10 |
+
+Nothing reads as 10 in 10 or 0 in 10, which would sound certain. The rest of the report is the same,
+and keeps its percentages: the range for the jar's true rate, the figures that were entered, the
+table and the break-even. A report with no plan still gives the chance that a seed sprouts in ten.
 
 ## What the odds mean
 The jar has one sprouting rate, which the test only hints at. The odds are worked out for the whole
@@ -120,6 +147,10 @@ Proved for every input that gets an answer:
 - **The report.** Unless the options are refused, the command prints the advice for the numbers that
   were read. If it has a plan, just one row is marked `>`, and that row, the steps and the closing
   odds all belong to the chosen plan. The proof follows the table as far as each row's cells.
+- **So many in ten.** Every chance in ten has the words that the table under "Reading it aloud"
+  gives its percentage, and better odds never read as worse. The odds of enough, and the odds if the
+  gaps go unsown, are given in ten just when `--plain` was read. The comparison, the chosen plan and
+  its steps are the same either way.
 
 Only tested:
 - The odds and averages themselves, including that all holes share one seed quality. It's proved
@@ -133,6 +164,8 @@ Only tested:
 - That a figure of exactly a half is rounded up, so that equal plans tie.
 - The report's opening lines: the numbers that it repeats, the chance that a seed sprouts, including
   after a perfect test, and the range for the jar's true rate.
+- That `--plain` gives the chance that a seed sprouts in ten, and leaves the rest of the opening and
+  closing lines alone. That a percentage is printed with its own digits is tested by trying each.
 - The rest of each row's name, how its averages are written, the word for a further seed, such as
   "a fifth", and the sentence that follows hopeless odds.
 - The reading of the options, the layout of the two tables, the order of the steps, and the rest of

@@ -75,6 +75,8 @@ fn Options.situation(self) -> Situation {
 }
 
 fn Options.wording(self) -> Wording {
+  claim (result is :in_ten) == @plain
+
   if @plain { :in_ten } else { :percentage }
 }
 

@@ -56,7 +56,8 @@ fn entered_text(chance: Chance) -> Text {
 }
 
 fn advice_for(situation: Situation, wording: Wording) -> Text {
-  // The mark, the steps and the closing odds all belong to the plan that was chosen.
+  // The mark, the steps and the closing odds all belong to the plan that was chosen. The table and
+  // the steps don't depend on the wording.
   claim if situation.jar > 0 and situation.survival > 0.0 {
     all = advice.compare(situation)
     best = advice.choose(all)
