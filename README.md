@@ -108,69 +108,63 @@ of a percent. They take the survival chances and the late chance as given, and l
 weather that hits every hole at once. NOTES.md lists the assumptions.
 
 ## What's proved, and what's tested
+The proofs cover how the seed is divided and how a plan is chosen. **That the odds and averages are
+right is only tested**, so the rules below take them as the program works them out. They're compared
+as they're shown, to one decimal place.
+
 Proved for every input that gets an answer:
-- **The jar.** No plan uses more seed than the jar holds, counting the later sowing, whatever its
-  limit for a gap, its number of gaps and the late figures. The printed steps account for each seed
-  in the jar just once, as sown, held back or spare, and for each hole just once. Each step is
-  worded with the numbers that were added up. The odds of filling gaps count on just the seed that
-  was held back, up to the plan's limit in each gap.
-- **The gaps.** Each possible number of gaps is in just one range of the list. What a range asks for
-  outright never needs more seed than was held back, and anything more is worded "while the seed
-  lasts". A range offers that further seed just when some number of its gaps would get one. Setting
-  each range beside its words is only tested.
-- **A hole counts once.** Wherever the odds of enough are worked out, the holes that are already
-  filled and those that are still to be tried add up to the field. A hole is one try however many
-  seeds it has. In a plan's last or only sowing, the chance given to it is that of at least one
-  seedling, to 14 decimal places. That an earlier sowing uses that chance too is only tested, and so
-  is adding the tries up into odds and averages.
-- **A perfect test isn't proof.** Every forecast counts the test with one more failed seed and one
-  more sprouted seed. No plan's odds are worded as 100%. They're 0% exactly when the jar has fewer
-  seeds than enough, or no sprout survives.
-- **The choice.** One, two and three per hole are all compared as far as the jar goes, and so is
-  filling gaps after each if seed is left, unless a late figure is 0. Then no row holds seed back. A
-  plan's odds and averages are its forecast's, rounded to one decimal place, and it's those that are
-  compared. No plan has better odds than the chosen one. If they round to nothing, it fills the most
-  holes of those with equal odds. After that it uses the least seed, and then it's listed first.
-- **The limit for a gap.** A row that fills gaps is worked out with limits of three, four, five and
-  six, each holding back what's left up to that limit for each hole. None of them shows better odds
-  than the row does, or wins a tie by the rule above, and every smaller limit does worse. The row's
-  figures, the end of its name and its list of gaps all come from the one plan with that limit.
-- **The late figures.** Every row's forecast is given the late survival and the late chance that
-  were read, or their defaults. At each sprouting rate, the first sowing has `--survival`, the later
-  one has the late survival, and a plan that holds nothing back does the same whatever the late
-  figures. That its average over the rates is unchanged too is only tested.
+- **The jar.** No plan uses more seed than the jar holds, counting the later sowing, however many
+  gaps there are. The printed steps account for each hole just once, and for each seed just once, as
+  sown, held back or spare. The odds of filling gaps count on just the seed that was held back, up
+  to the plan's limit in each gap.
+- **The gaps.** Each possible number of gaps is in just one range of the list. There's always enough
+  held seed for what a range asks, apart from what it offers "while the seed lasts". It makes that
+  offer just when some number of gaps in the range would leave seed for it, within the limit.
+- **A hole counts once.** In a plan's last or only sowing, each hole counts toward enough just once:
+  as already filled, or with the chance that at least one of its seeds grows. That the earlier of
+  two sowings fills holes by that same chance is only tested.
+- **A perfect test isn't proof.** Every plan's odds start from the test with one more failed seed
+  and one more sprouted seed. They're never given as 100% or 10 in 10. They're 0% just when the jar
+  has fewer seeds than enough, or no sprout survives.
+- **The choice.** The table has one, two and three per hole, as far as the jar goes. It also has
+  filling gaps after each if seed is left, unless the late survival or the late chance is 0. No row
+  has better odds than the chosen one. A tie goes to the least seed used, and then to the first row.
+  But if the odds round to nothing, the most holes filled comes before either.
+- **The limit for a gap.** A row that fills gaps has the best limit from three to six, by the same
+  rule, and a tie goes to the smallest. Its figures, the limit in its name and its list of gaps all
+  belong to that limit.
+- **The late figures.** Every row is worked out from the late survival and the late chance that were
+  read, or their defaults. The first sowing has `--survival`, and the later one the late survival.
+  For any one sprouting rate, the late figures don't change a row that holds nothing back.
 - **What holding back risks.** The two closing lines are there just when the chosen plan holds seed
   back. The first has the figures of the row with the same first sowing and nothing held back. At
-  the break-even, the plan beats every row that holds nothing back, by the rule above. If that's 2%
-  or more, at one percent less it doesn't. That it wins at every higher percent, and at no lower one
-  down to 0%, is only tested.
+  the break-even, the plan beats every row that holds nothing back. If that's 2% or more, at one
+  percent less it doesn't. That it wins at every higher percent, and at no lower one, is only
+  tested.
 - **The report.** Unless the options are refused, the command prints the advice for the numbers that
   were read. If it has a plan, just one row is marked `>`, and that row, the steps and the closing
-  odds all belong to the chosen plan. The proof follows the table as far as each row's cells.
-- **So many in ten.** Every chance in ten has the words that the table under "Reading it aloud"
-  gives its percentage, and better odds never read as worse. The odds of enough, and the odds if the
-  gaps go unsown, are given in ten just when `--plain` was read. The comparison, the chosen plan and
-  its steps are the same either way.
+  odds all belong to the chosen plan.
+- **So many in ten.** The odds of enough, and the odds if the gaps go unsown, are given in ten just
+  when `--plain` was read. They have the words listed under "Reading it aloud", and better odds
+  never read as worse. The table, the chosen plan and its steps are the same either way.
 
 Only tested:
-- The odds and averages themselves, including that all holes share one seed quality. It's proved
-  that both sowings use the same rate, and that as many rates are averaged as the method calls for,
-  but not that the rates, their weights or the sums are right. The results are compared, to about 11
+- The odds and averages themselves, including that all holes share one seed quality, that a perfect
+  test leaves doubt in them, and how the late chance is counted. They're compared, to about 11
   digits, with a model that follows each seed in up to 4 holes, a second model for 40 holes, exact
   fractions for 100, and closed formulas for up to 5,000. Both models cover the late figures.
-- How the late chance is counted, and that a lower late survival or late chance never gives a plan
-  better odds.
-- What the report says when it has no plan, such as to wait and sow later.
-- That a figure of exactly a half is rounded up, so that equal plans tie.
-- The report's opening lines: the numbers that it repeats, the chance that a seed sprouts, including
-  after a perfect test, and the range for the jar's true rate.
-- That `--plain` gives the chance that a seed sprouts in ten, and leaves the rest of the opening and
-  closing lines alone. That a percentage is printed with its own digits is tested by trying each.
-- The rest of each row's name, how its averages are written, the word for a further seed, such as
-  "a fifth", and the sentence that follows hopeless odds.
-- The reading of the options, the layout of the two tables, the order of the steps, and the rest of
-  the wording. One test reads reports as a household would, and follows them for every number of
-  gaps.
+- That a lower late survival or late chance never gives a plan better odds, and never changes the
+  final figures of a row that holds nothing back.
+- That a figure of exactly a half is rounded up, so that equal plans tie. In a very large field,
+  such an average can be shown a tenth too low (see REVIEWS.md).
+- Reading the options.
+- The report's opening lines: the numbers that it repeats, the range for the jar's true rate, and
+  the chance that a seed sprouts, including after a perfect test and with `--plain`.
+- Putting the rest into print: the digits of each percentage and average, the layout of the table,
+  which words stand beside each range of gaps, the order of the steps and the rest of the wording.
+  One test reads reports as a household would, and follows them for every number of gaps.
+- That `--plain` leaves the rest of the opening and closing lines alone.
+- What the report says when the odds are hopeless, or when it has no plan, such as to sow later.
 - That the command ends with an answer. test/large.sh runs a field of 100,000 holes in full, and
   slow/million.sh one of a million. Run that by hand, as `PROGRAM=tmp/seeds slow/million.sh`.
 
