@@ -908,3 +908,106 @@ test "--plain takes no value, and may be repeated" with scenarios {
     expect run_command("--plain {entered} --plain") == run_command("{entered} --plain")
   })
 }
+
+test "a sliver of odds doesn't cost half the harvest" with scenarios {
+  with_tool(() => {
+    expected = """
+      Test: 13 of 20 seeds sprouted.
+      The chance that a seed from the jar sprouts is 63.6%.
+      Nine times in ten, the jar's true rate is between 46.4% and 79.4%.
+
+      Field: 100 holes, where 35% of sprouts survive.
+      Chance that the gaps can be sown: 10%.
+      Jar: 300 seeds.
+      Enough: 80 filled holes.
+
+                              Sown  Held     Odds of       Average    Average
+         Seeds in each hole  first  back      enough  holes filled  seed used
+         1                     100     0  under 0.1%          22.3      100.0
+         1, then fill gaps     100   200        0.1%          25.9      120.0
+         2                     200     0  under 0.1%          39.5      200.0
+         2, then fill gaps     200   100        0.1%          41.5      210.0
+      >  3                     300     0  under 0.1%          52.8      300.0
+
+      Plan
+      - Sow 3 seeds per hole in 100 holes.
+
+      Odds of at least 80 filled holes: under 0.1%.
+      No plan here is likely to reach that, so this is the one that fills the most holes.
+
+      """
+    expect run_command("--sprouted 13 --seeds 300 --holes 100 --survival 35% --late-chance 10%")
+      == CommandResult { stdout: expected }
+  })
+}
+
+test "odds of 4.9% are poor, and lose to more holes" with scenarios {
+  with_tool(() => {
+    expected = """
+      Test: 13 of 20 seeds sprouted.
+      The chance that a seed from the jar sprouts is about 6 in 10.
+      Nine times in ten, the jar's true rate is between 46.4% and 79.4%.
+
+      Field: 20 holes, where 35% of sprouts survive.
+      Chance that the gaps can be sown: 40%.
+      Jar: 60 seeds.
+      Enough: 16 filled holes.
+
+                                   Sown  Held     Odds of       Average    Average
+         Seeds in each hole       first  back      enough  holes filled  seed used
+         1                           20     0  under 0.1%           4.5       20.0
+         1, then up to 4 per gap     20    40        4.0%           7.4       36.0
+         2                           40     0        0.1%           7.9       40.0
+         2, then fill gaps           40    20        4.9%           9.5       48.0
+      >  3                           60     0        2.2%          10.6       60.0
+
+      Plan
+      - Sow 3 seeds per hole in 20 holes.
+
+      Odds of at least 16 filled holes: less than 1 in 10.
+      No plan here is likely to reach that, so this is the one that fills the most holes.
+
+      """
+    expect run_command(
+      "--sprouted 13 --seeds 60 --holes 20 --survival 35% --late-chance 40% --plain"
+    ) == CommandResult { stdout: expected }
+  })
+}
+
+test "odds of 5.0% win over more holes" with scenarios {
+  with_tool(() => {
+    expected = """
+      Test: 13 of 20 seeds sprouted.
+      The chance that a seed from the jar sprouts is 63.6%.
+      Nine times in ten, the jar's true rate is between 46.4% and 79.4%.
+
+      Field: 20 holes, where 35% of sprouts survive.
+      Chance that the gaps can be sown: 41%.
+      Jar: 60 seeds.
+      Enough: 16 filled holes.
+
+                                   Sown  Held     Odds of       Average    Average
+         Seeds in each hole       first  back      enough  holes filled  seed used
+         1                           20     0  under 0.1%           4.5       20.0
+         1, then up to 4 per gap     20    40        4.1%           7.4       36.4
+         2                           40     0        0.1%           7.9       40.0
+      >  2, then fill gaps           40    20        5.0%           9.5       48.2
+         3                           60     0        2.2%          10.6       60.0
+
+      Plan
+      - Sow 2 seeds per hole in 20 holes.
+      - Hold back 20 seeds for the gaps.
+      - Once the seedlings are established, count the holes that have none, and sow those:
+          1 to 6 gaps    3 seeds in each
+          7 to 10 gaps   2 seeds in each, then a third while the seed lasts
+          11 to 20 gaps  1 seed in each, then a second while the seed lasts
+
+      Odds of at least 16 filled holes: 5.0%.
+      If the gaps go unsown, the odds are 0.1%, with 7.9 holes filled on average.
+      This plan beats holding nothing back as long as at least 35% of late sprouts survive.
+
+      """
+    expect run_command("--sprouted 13 --seeds 60 --holes 20 --survival 35% --late-chance 41%")
+      == CommandResult { stdout: expected }
+  })
+}
