@@ -84,7 +84,7 @@ fn with_best_limit(situation: Situation, plan: Plan) -> Outlook {
   claim plan.with_each_limit(situation.jar).has(result.plan)
   claim result == outlook(situation, result.plan)
 
-  // No other limit shows better odds, or with the same odds does better by the averages.
+  // No other limit shows better figures.
   claim every other in plan.with_each_limit(situation.jar) {
     not shows_better(outlook(situation, other), result)
   }
@@ -100,12 +100,24 @@ fn with_best_limit(situation: Situation, plan: Plan) -> Outlook {
 }
 
 spec fn shows_better(row: Outlook, other: Outlook) -> Bool {
-  row.odds.rank() > other.odds.rank()
-    or (row.odds == other.odds
-      and row.is_out_of_reach()
-      and row.filled_tenths > other.filled_tenths)
+  is_better_for_the_field(row, other)
     or (is_as_good_for_the_field(row, other) and row.used_tenths < other.used_tenths)
 }
+
+spec fn is_better_for_the_field(row: Outlook, other: Outlook) -> Bool {
+  if shows_poor_odds(row) and shows_poor_odds(other) {
+    row.filled_tenths > other.filled_tenths
+      or (row.filled_tenths == other.filled_tenths and row.odds.rank() > other.odds.rank())
+  } else {
+    row.odds.rank() > other.odds.rank()
+  }
+}
+
+spec fn is_as_good_for_the_field(row: Outlook, other: Outlook) -> Bool {
+  row.odds == other.odds and (row.filled_tenths == other.filled_tenths or not shows_poor_odds(row))
+}
+
+spec fn shows_poor_odds(row: Outlook) -> Bool { row.odds is :impossible | :about(0..=49) }
 
 fn outlook(situation: Situation, plan: Plan) -> Outlook {
   claim result.plan == plan
@@ -166,22 +178,22 @@ pub fn choose(rows: [Outlook]) -> Size {
   require not rows.is_empty()
   claim result < rows.size
 
-  // No plan shows better odds.
+  // Odds of 5.0% or more are never given up for worse ones.
   claim every row in rows {
-    if row.odds is :about(theirs) { rows[result].odds is :about(ours) and ours >= theirs }
-  }
-
-  // No seed is spent on odds that are no better.
-  claim every row in rows {
-    if row.odds == rows[result].odds and not row.is_out_of_reach() {
-      rows[result].used_tenths <= row.used_tenths
+    if row.odds is :about(theirs) and theirs >= 50 {
+      rows[result].odds is :about(ours) and ours >= theirs
     }
   }
 
-  // If enough is out of reach, the household still gets as many holes as it can.
+  // No holes are given up for poor odds.
+  claim if shows_poor_odds(rows[result]) {
+    every row in rows { rows[result].filled_tenths >= row.filled_tenths }
+  }
+
+  // Of plans that fill as many holes, none shows better odds.
   claim every row in rows {
-    if row.odds == rows[result].odds and row.is_out_of_reach() {
-      rows[result].filled_tenths >= row.filled_tenths
+    if row.filled_tenths == rows[result].filled_tenths {
+      rows[result].odds.rank() >= row.odds.rank()
     }
   }
 
@@ -199,10 +211,6 @@ pub fn choose(rows: [Outlook]) -> Size {
   }
 
   best
-}
-
-spec fn is_as_good_for_the_field(row: Outlook, other: Outlook) -> Bool {
-  row.odds == other.odds and (row.filled_tenths == other.filled_tenths or not row.is_out_of_reach())
 }
 
 fn Outlook.beats(self, other: Outlook) -> Bool {

@@ -181,13 +181,22 @@ fn expect_a_plan_to_follow(situation: Situation) {
   rows = table.lines()[2..].map(line => cells_in(line))
   marked = rows.filter(row => row[0] == ">")
   expect marked.size == 1
-  [_, name, sown, held_back, odds, _, _] = marked[0] else panic("a marked row has seven cells")
-  expect rows.all(row => read_odds(row[row.size - 3]) <= read_odds(odds))
+  [_, name, sown, held_back, odds, filled, _] = marked[0] else panic("a marked row has seven cells")
+  is_poor = read_odds(odds) < 5.0
+  for row in rows {
+    if is_poor {
+      expect read_odds(row[row.size - 3]) < 5.0
+      expect read_average(row[row.size - 2]) <= read_average(filled)
+    } else {
+      expect read_odds(row[row.size - 3]) <= read_odds(odds)
+    }
+  }
+
   expect closing.starts_with(
     "Odds of at least {situation.enough.with_noun("filled hole")}: {odds}."
   )
   expect closing.contains("The jar has fewer seeds") == (situation.jar < situation.enough)
-  expect closing.contains("No plan here is likely") == (odds == "under 0.1%")
+  expect closing.contains("No plan here is likely") == (is_poor and odds != "0%")
 
   for row in rows {
     expect read_average(row[row.size - 2]) <= F64(min(situation.holes, situation.jar))
@@ -243,6 +252,13 @@ test "every jar for a small field gets a plan that can be followed" {
   }
 }
 
+test "odds on both sides of 5.0% get a plan that can be followed" {
+  usual = of_twenty(sprouted: 13, jar: each(25, 30, 45), holes: 10, survival: each(0.2, 0.35))
+  for percent in 0..=100 by 5 {
+    expect_a_plan_to_follow(Situation { ..usual, late_chance: F64(percent) / 100.0 })
+  }
+}
+
 type Jar = Int where 1 <= it <= 3000  // The largest field here can take 2,304 seeds.
 
 test "any test and any survival get a plan that can be followed" (
@@ -269,13 +285,14 @@ test "any test and any survival get a plan that can be followed" (
 }
 
 // Returns what a row's cells say, in an order that makes the best plan the greatest.
-fn read_merit(cells: [Text]) -> (F64, F64, F64) {
+fn read_merit(cells: [Text]) -> ((Bool, F64, F64), F64) {
   [.., odds, filled, used] = cells else panic("a row ends with three figures")
-  (
-    read_odds(odds),
-    if read_odds(odds) < 0.1 { read_average(filled) } else { 0.0 },
-    -read_average(used),
-  )
+  (read_merit_for_the_field(odds, filled), -read_average(used))
+}
+
+fn read_merit_for_the_field(odds: Str, filled: Str) -> (Bool, F64, F64) {
+  is_poor = read_odds(odds) < 5.0
+  (not is_poor, if is_poor { read_average(filled) } else { 0.0 }, read_odds(odds))
 }
 
 // Returns the cells for a plan's odds and averages, straight from its forecast.
@@ -310,6 +327,7 @@ fn expect_the_best_limit(row: [Text], candidate: Plan, situation: Situation) {
   limit = read_limit(row[0])
   for plan in candidate.with_each_limit(situation.jar) {
     shown = figures(plan, situation)
+    expect read_odds(shown[0]) <= read_odds(row[3])
     if plan.gap_limit < limit {
       expect read_merit(shown) < read_merit(row)
     } else if plan.gap_limit > limit {
