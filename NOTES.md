@@ -1,10 +1,7 @@
 # Notes
 
 ## Open questions about the spec
-- How should `--plain` word the two ends? The ticket has no case from 95.0% up, or below 5.0% where
-  enough can still happen. Rounding would give "about 10 in 10", which is heard as a certainty and
-  breaks rule 3, and "about 0 in 10", which is heard as no chance at all. For now they read "more
-  than 9 in 10" and "less than 1 in 10".
+None.
 
 ## Rules that must always hold
 1. No plan uses more seed than the jar holds, counting the later sowing, whatever its limit for a
@@ -13,7 +10,8 @@
 3. A perfect test is never taken as proof that every seed will sprout. No odds are shown as 100%,
    whatever the late figures, and no chance is given as 10 in 10.
 4. The odds are exact for one unknown seed quality, which every hole and both sowings share.
-5. No plan in the comparison shows better odds than the one that's recommended.
+5. No row with odds of 5.0% or more shows better odds than the recommended plan. If all odds are
+   poor, no row shows more holes filled.
 6. The row marked `>`, the steps and the closing odds all belong to the recommended plan.
 7. The steps account for every seed in the jar and every hole in the field, each just once.
 8. No row shows worse odds than it would with any other limit from three to six, and none has a
@@ -53,14 +51,11 @@
 - A line in the list of gaps offers a further seed only if one is left over for some number of gaps
   in its range.
 - The later sowing goes into the gaps even if enough holes are filled already.
-- Odds and averages are compared as they're shown, to one decimal place, with a half rounded up. Of
-  plans with equal odds, even poor ones, the one that uses the least seed on average wins, and then
-  the one that's listed first.
-- If every plan's odds round to nothing, the one that fills the most holes on average wins. A tie
-  there is settled in the same way, and the report then says only that none fills noticeably more.
+- "No plan here is likely to reach that" follows any poor odds except 0%, with or without `--plain`.
+  If another row shows as many holes filled, it goes on to say only that none fills noticeably more.
   That sentence compares the table's rows, and not the limits that a row passed over.
 - Just when the recommended plan holds seed back, the report ends with two more lines, after any
-  sentence about hopeless odds. The first repeats the figures of the row with the same first sowing
+  sentence about poor odds. The first repeats the figures of the row with the same first sowing
   and nothing held back. The second is the break-even.
 - The break-even is the lowest whole percent of late survival at which the plan would be chosen over
   every row that holds nothing back, ties and the table's order included. The plan keeps its own
@@ -69,8 +64,7 @@
 - Odds are shown as 0% only if enough can't happen: there are fewer seeds than that, or no sprout
   survives. Otherwise they run from "under 0.1%" to "over 99.9%".
 - With `--plain`, a chance is rounded from its percentage as that's shown, with a half rounded up.
-  Only 0% reads as "none". The sentence about hopeless odds still follows just "under 0.1%", and not
-  everything that reads as "less than 1 in 10".
+  Only 0% reads as "none".
 - `--survival`, `--late-survival` and `--late-chance` are each a percentage with its sign, or a
   fraction from 0 to 1. A bare 70 is refused. The report repeats each one that's given to ten
   decimal places, but never rounds it to 0% or 100%.

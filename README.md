@@ -59,6 +59,17 @@ With a full jar, on four cores, a field of 10,000 holes takes about 2 seconds, o
 slowest million that was found took over 7 minutes, in 6 MB of memory. One core takes two or three
 times as long.
 
+## How a plan is chosen
+Figures are compared as they're shown, to one decimal place, with a half rounded up. Odds below 5.0%
+are *poor*.
+- If any plan has odds of 5.0% or more, the best odds win. A tie goes to the least seed used, and
+  then to the plan that's listed first.
+- Between plans with poor odds, the most holes filled wins, then the better odds, then the least
+  seed, and then the first listed. So a row can show better odds than the chosen one, but only if
+  both are poor.
+
+The same rule picks each row's limit for a gap, and the break-even below.
+
 ## If the later sowing may do worse
 Late seedlings are shaded, and the rains may end first. With `--late-survival 35%`, the plan above
 falls to 80.3%, and "2, then fill gaps" is chosen, at 95.7%. `--late-chance` is one event for the
@@ -128,8 +139,9 @@ Proved for every input that gets an answer:
   has fewer seeds than enough, or no sprout survives.
 - **The choice.** The table has one, two and three per hole, as far as the jar goes. It also has
   filling gaps after each if seed is left, unless the late survival or the late chance is 0. No row
-  has better odds than the chosen one. A tie goes to the least seed used, and then to the first row.
-  But if the odds round to nothing, the most holes filled comes before either.
+  with odds of 5.0% or more has better odds than the chosen one. If all odds are poor, no row fills
+  more holes, and none that fills as many has better odds. A tie goes to the least seed used, and
+  then to the first row.
 - **The limit for a gap.** A row that fills gaps has the best limit from three to six, by the same
   rule, and a tie goes to the smallest. Its figures, the limit in its name and its list of gaps all
   belong to that limit.
@@ -155,6 +167,7 @@ Only tested:
   fractions for 100, and closed formulas for up to 5,000. Both models cover the late figures.
 - That a lower late survival or late chance never gives a plan better odds, and never changes the
   final figures of a row that holds nothing back.
+- That a row with poor odds would have none better with another limit for a gap.
 - That a figure of exactly a half is rounded up, so that equal plans tie. In a very large field,
   such an average can be shown a tenth too low (see REVIEWS.md).
 - Reading the options.
@@ -164,7 +177,7 @@ Only tested:
   which words stand beside each range of gaps, the order of the steps and the rest of the wording.
   One test reads reports as a household would, and follows them for every number of gaps.
 - That `--plain` leaves the rest of the opening and closing lines alone.
-- What the report says when the odds are hopeless, or when it has no plan, such as to sow later.
+- What the report says when the odds are poor, or when it has no plan, such as to sow later.
 - That the command ends with an answer. test/large.sh runs a field of 100,000 holes in full, and
   slow/million.sh one of a million. Run that by hand, as `PROGRAM=tmp/seeds slow/million.sh`.
 

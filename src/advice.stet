@@ -166,11 +166,11 @@ fn to_tenths(mean: F64) -> Int {
   rounding.nearest(mean * 10.0).to_int() else panic("a mean is no more than the seeds in the jar")
 }
 
-// Odds that round to nothing can't tell plans apart.
-pub fn Outlook.is_out_of_reach(self) -> Bool {
-  claim result == (@odds is :impossible | :about(0))
+// Odds below 5.0% aren't worth giving up holes for.
+pub fn Outlook.has_poor_odds(self) -> Bool {
+  claim result == shows_poor_odds(self)
 
-  @odds.rank() <= 0
+  @odds.rank() < 50
 }
 
 // Returns the position of the best plan.
@@ -214,11 +214,11 @@ pub fn choose(rows: [Outlook]) -> Size {
 }
 
 fn Outlook.beats(self, other: Outlook) -> Bool {
-  if @odds != other.odds { return @odds.rank() > other.odds.rank() }
-  if @is_out_of_reach() and @filled_tenths != other.filled_tenths {
+  if @has_poor_odds() and other.has_poor_odds() and @filled_tenths != other.filled_tenths {
     return @filled_tenths > other.filled_tenths
   }
 
+  if @odds != other.odds { return @odds.rank() > other.odds.rank() }
   @used_tenths < other.used_tenths
 }
 

@@ -150,8 +150,7 @@ test "a better test or a fuller jar never worsens the best odds" (
 }
 
 fn best_odds(case: Situation) -> Int {
-  rows = compare(case)
-  rows[choose(rows)].odds.rank()
+  compare(case).map(row => row.odds.rank()).max() else panic("the jar has seed")
 }
 
 // Tries every percent, in a table that has only the chosen plan and the rows that hold nothing
@@ -178,6 +177,14 @@ test "the plan wins from its break-even up, and never below it" {
   for jar in holes + 1..=7 * holes by holes / 2 + 1 {
     expect_a_true_break_even(Situation { cloth, jar, holes, survival, enough, late_chance })
   }
+}
+
+test "the break-even is true where the plan's odds cross 5.0%" {
+  cloth = SproutTest { sprouted: 13, tested: 20 }
+  late_chance = each(0.41, 0.6, 1.0)
+  case = Situation { cloth, jar: 60, holes: 20, survival: 0.35, enough: 16, late_chance }
+  expect chosen(case).1 > 0
+  expect_a_true_break_even(case)
 }
 
 type SmallJar = Int where 9 <= it <= 80

@@ -91,7 +91,7 @@ fn verdict(row: Outlook, rows: [Outlook], enough: Int, wording: Wording) -> Text
 
   odds = "Odds of at least {enough.with_noun("filled hole")}: {row.odds.worded(wording)}."
   if row.odds is :impossible { return "{odds} The jar has fewer seeds than that." }
-  if not row.is_out_of_reach() { return odds }
+  if not row.has_poor_odds() { return odds }
 
   // A plan that shows the same average may fill slightly more.
   unlikely = "{odds}\nNo plan here is likely to reach that"
