@@ -419,6 +419,7 @@ test "if the gaps can't be sown, no row fills them, and the rest of the jar is s
       - That leaves at least 10 seeds to spare.
 
       Odds of at least 16 filled holes: 96.1%.
+      Sowing 70 seeds now, spread evenly, would do better: odds of 98.5%, with 18.8 holes filled on average.
 
       """
     expect run_command("--sprouted 17 --seeds 70 --holes 20 --survival 70% --late-chance 0%")
@@ -590,6 +591,7 @@ test "both late figures are repeated in order, and both count" with scenarios {
       Odds of at least 16 filled holes: 90.7%.
       If the gaps go unsown, the odds are 58.4%, with 15.8 holes filled on average.
       This plan beats holding nothing back as long as at least 1% of late sprouts survive.
+      Sowing 90 seeds now, spread evenly, would do better: odds of 91.6%, with 17.9 holes filled on average.
 
       """
     expect run_command(
@@ -1008,6 +1010,38 @@ test "odds of 5.0% win over more holes" with scenarios {
 
       """
     expect run_command("--sprouted 13 --seeds 60 --holes 20 --survival 35% --late-chance 41%")
+      == CommandResult { stdout: expected }
+  })
+}
+
+test "says so when spare seed could save the field" with scenarios {
+  with_tool(() => {
+    expected = """
+      Test: 17 of 20 seeds sprouted.
+      The chance that a seed from the jar sprouts is 81.8%.
+      Nine times in ten, the jar's true rate is between 67.1% and 93.2%.
+
+      Field: 100 holes, where 40% of sprouts survive.
+      Chance that the gaps can be sown: 0%.
+      Jar: 1,000 seeds.
+      Enough: 80 filled holes.
+
+                              Sown  Held     Odds of       Average    Average
+         Seeds in each hole  first  back      enough  holes filled  seed used
+         1                     100     0  under 0.1%          32.7      100.0
+         2                     200     0  under 0.1%          54.6      200.0
+      >  3                     300     0        4.2%          69.3      300.0
+
+      Plan
+      - Sow 3 seeds per hole in 100 holes.
+      - That leaves at least 700 seeds to spare.
+
+      Odds of at least 80 filled holes: 4.2%.
+      No plan here is likely to reach that, so this is the one that fills the most holes.
+      Sowing 600 seeds now, spread evenly, would do better: odds of 98.3%, with 90.4 holes filled on average.
+
+      """
+    expect run_command("--sprouted 17 --seeds 1000 --holes 100 --survival 40% --late-chance 0%")
       == CommandResult { stdout: expected }
   })
 }
