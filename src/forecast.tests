@@ -1,5 +1,4 @@
-import math
-import ./helpers { is_close }
+import ./helpers { chances_of_filled, even_rates, is_close }
 import ./plans { Holes }
 import ./quality { SproutTest }
 
@@ -194,38 +193,6 @@ test "lower late figures never give better odds, or change a plan that holds not
 
 // A second model reaches fields where the program starts to leave out what's negligible. It adds
 // one hole at a time, and averages over the rate by another rule, with no shortcuts.
-
-// Returns the chance of each number of filled holes, once the seeds are dealt round them.
-fn chances_of_filled(seeds: Int, holes: Int, rounds: Int, growth: F64) -> List<F64> {
-  var chances = List.filled(holes + 1, 0.0)
-  chances[0] = 1.0
-  for hole in 0..holes {
-    var stays_empty = 1.0
-    for round in 0..rounds {
-      if round * holes + hole < seeds { stays_empty *= 1.0 - growth }
-    }
-
-    for filled in reverse 0..=hole {
-      chances[filled + 1] += chances[filled] * (1.0 - stays_empty)
-      chances[filled] *= stays_empty
-    }
-  }
-
-  chances
-}
-
-// Returns rates and their weights by Fejér's first rule, which is exact below the degree `count`.
-fn even_rates(count: Int) -> List<(F64, F64)> {
-  List.filled_by(count, index => {
-    angle = math.pi * (F64(index) + 0.5) / F64(count)
-    var weight = 1.0
-    for term in 1..=count / 2 {
-      weight -= 2.0 * (F64(2 * term) * angle).cos() / F64(4 * term * term - 1)
-    }
-
-    ((1.0 + angle.cos()) / 2.0, weight)
-  })
-}
 
 // Returns the same three numbers as `model`.
 fn model_by_holes(

@@ -1,5 +1,6 @@
 import ./binomial
 import ./forecast
+import ./helpers { chances_of_filled, even_rates }
 import ./plans
 
 // The field is small, to keep this quick. Everything else may be any size that the options allow.
@@ -175,6 +176,15 @@ test "a line offers a further seed just when some number of its gaps would get o
   }
 }
 
+fn is_suggestion(line: Str) -> Bool { line.contains(" would do better: ") }
+
+// Returns a suggested sowing's seeds, its odds and its holes filled.
+fn read_suggestion(line: Str) -> (Int, Text, Text) {
+  (_, some(rest)) = line.cut_text(": odds of ") else panic("a suggestion has odds")
+  (odds, some(holes)) = rest.cut_text(", with ") else panic("a suggestion has an average")
+  (numbers_in(line)[0], odds, holes.trim_suffix(" holes filled on average."))
+}
+
 fn expect_a_plan_to_follow(situation: Situation) {
   parts = report(situation, :percentage).split_text("\n\n").list()
   [_, _, table, steps, closing] = parts else panic("a report with a plan has five parts")
@@ -198,6 +208,14 @@ fn expect_a_plan_to_follow(situation: Situation) {
   expect closing.contains("The jar has fewer seeds") == (situation.jar < situation.enough)
   expect closing.contains("No plan here is likely") == (is_poor and odds != "0%")
 
+  // A sowing that's said to do better does, and the jar has the seed for it.
+  for line in closing.lines().filter(line => is_suggestion(line)) {
+    (seeds, their_odds, their_filled) = read_suggestion(line)
+    expect seeds <= situation.jar
+    expect read_merit_for_the_field(their_odds, their_filled)
+      > read_merit_for_the_field(odds, filled)
+  }
+
   for row in rows {
     expect read_average(row[row.size - 2]) <= F64(min(situation.holes, situation.jar))
     expect read_average(row[row.size - 1]) <= F64(situation.jar)
@@ -213,7 +231,8 @@ fn expect_a_plan_to_follow(situation: Situation) {
 
   [unsown] = rows.filter(row => row.size == 6 and row[1] == sown and row[2] == "0")
     else panic("just one other row has the same first sowing")
-  [.., if_unsown, break_even] = closing.lines() else panic("two lines follow the odds")
+  [.., if_unsown, break_even] =
+    closing.lines().filter(line => not is_suggestion(line)) else panic("two lines follow the odds")
   expect if_unsown
     == "If the gaps go unsown, the odds are {unsown[3]}, with {unsown[4]} holes filled on average."
   expect break_even.starts_with("This plan beats holding nothing back as long as at least ")
@@ -366,6 +385,73 @@ test "what's said of the holes that a plan fills is true before they're rounded"
       }
     }
   }
+}
+
+// Returns the odds and the holes filled by one even sowing, adding one hole at a time.
+fn figures_by_holes(situation: Situation, seeds: Int, survival: F64) -> (Text, Text) {
+  (sprouted, failed) = (situation.cloth.sprouted, situation.cloth.tested - situation.cloth.sprouted)
+  var odds = 0.0, mean = 0.0, total_weight = 0.0
+  for (rate, share) in even_rates(seeds + situation.cloth.tested + 1) {
+    weight = share * rate.powi(sprouted) * (1.0 - rate).powi(failed)
+    total_weight += weight
+    for filled, chance in chances_of_filled(seeds, situation.holes, 6, rate * survival) {
+      if filled >= situation.enough { odds += weight * chance }
+      mean += weight * chance * F64(filled)
+    }
+  }
+
+  (Percent.of_chance(odds / total_weight).text(), (mean / total_weight + 5e-11).to_fixed(1))
+}
+
+fn expect_the_better_sowings(situation: Situation) {
+  lines = report(situation, :percentage).lines().map(line => "{line}")
+  [marked] = lines.filter(line => line.starts_with(">")) else panic("just one row is marked")
+  to_beat = read_merit(cells_in(marked)).0
+
+  var sowings = List<(Text, (Text, Text))>()
+  if situation.jar > 3 * situation.holes {
+    seeds = min(situation.jar, 6 * situation.holes)
+    sowings.push(
+      ("Sowing {seeds} seeds now", figures_by_holes(situation, seeds, situation.survival))
+    )
+  }
+
+  var expected = List<Text>()
+  for (sowing, (odds, filled)) in sowings {
+    if read_merit_for_the_field(odds, filled) > to_beat {
+      expected.push(
+        "{sowing}, spread evenly, would do better: odds of {odds}, with {filled} holes filled on average."
+      )
+    }
+  }
+
+  expect lines.filter(line => is_suggestion(line)) == expected
+  expect lines.last_items(expected.size) == expected
+}
+
+test "in every small field, a sowing is suggested just when it does better" {
+  (holes, survival) = (each(1, 5), each(0.02, 0.3, 1.0))
+  for jar in 1..=7 * holes {
+    for sprouted in [3, 20] {
+      usual = of_twenty(sprouted, jar, holes, survival)
+      expect_the_better_sowings(usual)
+      expect_the_better_sowings(Situation { ..usual, late_chance: 0.0 })
+      expect_the_better_sowings(Situation { ..usual, late_survival: 0.9, late_chance: 0.7 })
+    }
+  }
+}
+
+type SmallJar = Int where 1 <= it <= 90
+
+test "with any chances, a sowing is suggested just when it does better" (
+  jar: SmallJar,
+  survival: binomial.Chance,
+  late_survival: binomial.Chance?,
+  late_chance: binomial.Chance?,
+) {
+  if survival == 0.0 { return }
+  usual = of_twenty(sprouted: each(6, 17), jar, holes: 12, survival)
+  expect_the_better_sowings(Situation { ..usual, late_survival, late_chance })
 }
 
 // Converts a percentage from a report, as the adviser would.
