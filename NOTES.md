@@ -25,6 +25,8 @@ None.
     and the odds if the gaps go unsown. The table, the recommended plan and its steps stay the same.
 13. A chance given in ten always agrees with the percentage that it stands for, and better odds
     never read as worse.
+14. A sowing that's said to do better does, by the figures shown, and never uses more seed than the
+    jar holds.
 
 ## Other rules
 - Before the test, every sprouting rate is taken to be equally likely. That's the same as adding one
@@ -36,8 +38,8 @@ None.
 - If the late survival or the late chance is 0, the rows that fill gaps are left out, and seed that
   isn't sown is spare.
 - Unless it's given, enough is 80% of the holes, rounded up.
-- The first sowing has three seeds per hole at most. Seed is held back only after one, two or three
-  in every hole, and no split in between is tried.
+- In the table, the first sowing has three seeds per hole at most. Seed is held back only after one,
+  two or three in every hole, and no split in between is tried.
 - A sowing is spread as evenly as it can be: no hole gets two seeds more than another.
 - If the jar runs out partway through one, two or three per hole, that plan spreads the whole jar
   and holds nothing back.
@@ -54,9 +56,9 @@ None.
 - "No plan here is likely to reach that" follows any poor odds except 0%, with or without `--plain`.
   If another row shows as many holes filled, it goes on to say only that none fills noticeably more.
   That sentence compares the table's rows, and not the limits that a row passed over.
-- Just when the recommended plan holds seed back, the report ends with two more lines, after any
-  sentence about poor odds. The first repeats the figures of the row with the same first sowing
-  and nothing held back. The second is the break-even.
+- Just when the recommended plan holds seed back, two more lines follow its odds, after any sentence
+  about poor odds. The first repeats the figures of the row with the same first sowing and nothing
+  held back. The second is the break-even.
 - The break-even is the lowest whole percent of late survival at which the plan would be chosen over
   every row that holds nothing back, ties and the table's order included. The plan keeps its own
   limit, and the late chance stays as given. It's from 1% to 100%, and being a whole percent, it can

@@ -76,11 +76,26 @@ falls to 80.3%, and "2, then fill gaps" is chosen, at 95.7%. `--late-chance` is 
 whole field: either the gaps are all sown, or the held seed stays in the jar and doesn't count as
 used. Every row's odds and averages allow for both. If either is 0, no row fills gaps.
 
-Those two figures are often guesses, so a plan that holds seed back always ends with what that
+Those two figures are often guesses, so a plan that holds seed back always says what that
 risks: its figures if the gaps go unsown, and its break-even. That's the lowest whole percent of
 late survival at which it would still be chosen over every row that holds nothing back, with its own
 limit for a gap and the same late chance. At that percent, another plan that fills gaps may be
 better still.
+
+## Sowings that would do better
+The report's last lines mention any sowing below that beats the chosen plan on odds and holes alone,
+by the rule above. Using less seed doesn't count, and a tie gives no line. So from 5.0% up, it takes
+better odds.
+
+```text
+Sowing 600 seeds now, spread evenly, would do better: odds of 98.3%, with 90.4 holes filled on average.
+```
+
+- **Sowing** is tried if the jar has more than three seeds per hole. The whole jar goes into the
+  first sowing, up to six per hole, with nothing held back.
+
+These lines are for the adviser to weigh. They add no row, change neither the plan nor the
+break-even, and keep their percentages with `--plain`. A report with no plan has none.
 
 ## Reading it aloud
 With `--plain`, three chances are given as so many in ten: that a seed sprouts, the odds of enough,

@@ -214,12 +214,35 @@ pub fn choose(rows: [Outlook]) -> Size {
 }
 
 fn Outlook.beats(self, other: Outlook) -> Bool {
+  @does_better_than(other)
+    or (not other.does_better_than(self) and @used_tenths < other.used_tenths)
+}
+
+// Compares the odds and the holes filled, and not the seed used.
+fn Outlook.does_better_than(self, other: Outlook) -> Bool {
   if @has_poor_odds() and other.has_poor_odds() and @filled_tenths != other.filled_tenths {
     return @filled_tenths > other.filled_tenths
   }
 
-  if @odds != other.odds { return @odds.rank() > other.odds.rank() }
-  @used_tenths < other.used_tenths
+  @odds.rank() > other.odds.rank()
+}
+
+// Returns the sowings outside the table that do better than the chosen plan.
+pub fn better_sowings(situation: Situation, chosen: Outlook) -> List<Outlook> {
+  claim every row in result { row.plan.first.seeds + row.plan.held_back <= situation.jar }
+  claim every row in result { is_better_for_the_field(row, chosen) }
+  claim every row in result { row == outlook(situation, row.plan) }
+
+  // No sowing that does better goes unmentioned.
+  claim every plan in plans.alternatives(situation.jar, situation.holes) {
+    if is_better_for_the_field(outlook(situation, plan), chosen) {
+      result.has(outlook(situation, plan))
+    }
+  }
+
+  plans.alternatives(situation.jar, situation.holes)
+    .map(plan => outlook(situation, plan))
+    .filter(row => row.does_better_than(chosen))
 }
 
 // Returns the row that a plan comes to if its gaps go unsown.

@@ -1,7 +1,8 @@
 // The ways to divide a jar of seed between the first sowing and the gaps. Everything here is
 // counted in whole seeds, and nothing depends on chance.
 
-pub const max_per_hole = 3  // This is for the first sowing.
+pub const max_per_hole = 3  // This is for the first sowing of a plan in the table.
+pub const max_per_hole_if_thick = 6
 pub const max_per_gap = 6
 pub const max_holes = 1_000_000
 
@@ -40,7 +41,7 @@ pub type Plan {
   pub readonly gap_limit: GapLimit = max_per_hole,
 }
   claim 1 <= @first.holes <= max_holes
-  claim @first.seeds <= 3 * @first.holes
+  claim @held_back == 0 or @first.seeds <= 3 * @first.holes
   claim @held_back <= @gap_limit * @first.holes
   // Seed is held back only after every hole has had the same number.
   claim @held_back == 0 or @first.seeds % @first.holes == 0
@@ -111,6 +112,7 @@ pub fn Plan.bands(self) -> List<Band> {
 // smallest limit for a gap. It's empty if the jar is.
 pub fn candidates(jar: Size, holes: Holes) -> List<Plan> {
   claim every plan in result { plan.first.holes == holes and plan.gap_limit == 3 }
+  claim every plan in result { plan.first.seeds <= 3 * holes }
   claim every plan in result { plan.first.seeds + plan.held_back <= jar }
   claim result.is_empty() == (jar == 0)
 
@@ -153,6 +155,21 @@ spec fn offers(plans: [Plan], sown: Int, held_back: Int) -> Bool {
 spec fn is_lighter(plan: Plan, other: Plan) -> Bool {
   plan.first.seeds < other.first.seeds
     or (plan.first.seeds == other.first.seeds and plan.held_back < other.held_back)
+}
+
+// Lists the sowings that get no row in the table, but are mentioned if they do better.
+pub fn alternatives(jar: Size, holes: Holes) -> List<Plan> {
+  claim every plan in result { plan.first.holes == holes }
+  claim every plan in result { plan.first.seeds + plan.held_back <= jar }
+  claim result.size == if jar > 3 * holes { 1 } else { 0 }
+  claim if jar > 3 * holes { offers(result, sown: min(jar, 6 * holes), held_back: 0) }
+
+  thick = Plan {
+    first: Sowing { holes, seeds: min(jar, max_per_hole_if_thick * holes) },
+    held_back: 0,
+  }
+
+  if jar > max_per_hole * holes { [thick] } else { [] }
 }
 
 // Lists this plan with each limit for a gap, from the smallest. A plan that fills no gaps has only

@@ -62,8 +62,9 @@ fn advice_for(situation: Situation, wording: Wording) -> Text {
     all = advice.compare(situation)
     best = advice.choose(all)
     instructed = instructions.text(all[best].plan, situation.jar)
-    closing =
-      verdict(all[best], all, situation.enough, wording) + risks(situation, all, best, wording)
+    closing = verdict(all[best], all, situation.enough, wording)
+      + risks(situation, all, best, wording)
+      + suggestions(situation, all[best])
     result == comparison(all, best) + "\n\n" + instructed + "\n\n" + closing
   }
 
@@ -79,8 +80,9 @@ fn advice_for(situation: Situation, wording: Wording) -> Text {
   rows = advice.compare(situation)
   chosen = advice.choose(rows)
   steps = instructions.text(rows[chosen].plan, situation.jar)
-  ending =
-    verdict(rows[chosen], rows, situation.enough, wording) + risks(situation, rows, chosen, wording)
+  ending = verdict(rows[chosen], rows, situation.enough, wording)
+    + risks(situation, rows, chosen, wording)
+    + suggestions(situation, rows[chosen])
   [comparison(rows, chosen), steps, ending].join("\n\n")
 }
 
@@ -125,6 +127,22 @@ fn risks(situation: Situation, rows: [Outlook], chosen: Size, wording: Wording) 
     If the gaps go unsown, the odds are {odds}, with {filled} holes filled on average.
     This plan beats holding nothing back as long as at least {percent}% of late sprouts survive.
     """
+}
+
+// Returns the report's last lines, one for each sowing that does better than the chosen plan.
+fn suggestions(situation: Situation, chosen: Outlook) -> Text {
+  advice.better_sowings(situation, chosen).map(row => suggestion(row)).join("")
+}
+
+// The odds are worded as in the table, since they're for the adviser to weigh against it.
+fn suggestion(row: Outlook) -> Text {
+  claim result.ends_with(
+    " odds of {row.odds.text()}, with {with_one_decimal(row.filled_tenths)} holes filled on average."
+  )
+
+  sowing = "Sowing {row.plan.first.seeds.with_noun("seed")} now"
+  figures = "odds of {row.odds.text()}, with {with_one_decimal(row.filled_tenths)} holes filled"
+  "\n{sowing}, spread evenly, would do better: {figures} on average."
 }
 
 fn comparison(rows: [Outlook], chosen: Size) -> Text {
