@@ -387,8 +387,9 @@ test "what's said of the holes that a plan fills is true before they're rounded"
   }
 }
 
-// Returns the odds and the holes filled by one even sowing, adding one hole at a time.
-fn figures_by_holes(situation: Situation, seeds: Int, survival: F64) -> (Text, Text) {
+// Returns the odds and the holes filled by one even sowing, adding one hole at a time. `happens` is
+// the chance that it's sown at all.
+fn figures_by_holes(situation: Situation, seeds: Int, survival: F64, happens: F64) -> (Text, Text) {
   (sprouted, failed) = (situation.cloth.sprouted, situation.cloth.tested - situation.cloth.sprouted)
   var odds = 0.0, mean = 0.0, total_weight = 0.0
   for (rate, share) in even_rates(seeds + situation.cloth.tested + 1) {
@@ -400,7 +401,12 @@ fn figures_by_holes(situation: Situation, seeds: Int, survival: F64) -> (Text, T
     }
   }
 
-  (Percent.of_chance(odds / total_weight).text(), (mean / total_weight + 5e-11).to_fixed(1))
+  scale = happens / total_weight
+  can_happen = seeds >= situation.enough and survival > 0.0 and happens > 0.0
+  (
+    if can_happen { Percent.of_chance(scale * odds).text() } else { "0%" },
+    (scale * mean + 5e-11).to_fixed(1),
+  )
 }
 
 fn expect_the_better_sowings(situation: Situation) {
@@ -411,10 +417,14 @@ fn expect_the_better_sowings(situation: Situation) {
   var sowings = List<(Text, (Text, Text))>()
   if situation.jar > 3 * situation.holes {
     seeds = min(situation.jar, 6 * situation.holes)
-    sowings.push(
-      ("Sowing {seeds} seeds now", figures_by_holes(situation, seeds, situation.survival))
-    )
+    now = figures_by_holes(situation, seeds, situation.survival, happens: 1.0)
+    sowings.push(("Sowing {seeds} seeds now", now))
   }
+
+  kept = min(situation.jar, 3 * situation.holes)
+  late_survival = situation.late_survival else situation.survival
+  later = figures_by_holes(situation, kept, late_survival, happens: situation.late_chance else 1.0)
+  sowings.push(("Waiting to sow {kept.with_noun("seed")} later", later))
 
   var expected = List<Text>()
   for (sowing, (odds, filled)) in sowings {
@@ -439,6 +449,14 @@ test "in every small field, a sowing is suggested just when it does better" {
       expect_the_better_sowings(Situation { ..usual, late_survival: 0.9, late_chance: 0.7 })
     }
   }
+}
+
+// Every row has poor odds here. Sowing it all now fills more holes, and waiting passes 5.0%.
+test "if both sowings do better, the one for now comes first" {
+  usual = of_twenty(sprouted: 17, jar: 32, holes: 10, survival: 0.2)
+  situation = Situation { ..usual, enough: 10, late_survival: 0.9, late_chance: 0.065 }
+  expect report(situation, :percentage).lines().count(line => is_suggestion(line)) == 2
+  expect_the_better_sowings(situation)
 }
 
 type SmallJar = Int where 1 <= it <= 90
