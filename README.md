@@ -85,14 +85,17 @@ better still.
 ## Sowings that would do better
 The report's last lines mention any sowing below that beats the chosen plan on odds and holes alone,
 by the rule above. Using less seed doesn't count, and a tie gives no line. So from 5.0% up, it takes
-better odds.
+better odds. These two are from different fields, but a report may have both, in this order:
 
 ```text
 Sowing 600 seeds now, spread evenly, would do better: odds of 98.3%, with 90.4 holes filled on average.
+Waiting to sow 100 seeds later, spread evenly, would do better: odds of 93.9%, with 73.6 holes filled on average.
 ```
 
 - **Sowing** is tried if the jar has more than three seeds per hole. The whole jar goes into the
   first sowing, up to six per hole, with nothing held back.
+- **Waiting** sows nothing now, and then the whole jar, up to three per hole, at the late survival.
+  Both figures allow for the late chance: without the later sowing, no hole is filled.
 
 These lines are for the adviser to weigh. They add no row, change neither the plan nor the
 break-even, and keep their percentages with `--plain`. A report with no plan has none.

@@ -71,11 +71,14 @@ pub fn compare(situation: Situation) -> List<Outlook> {
   plans_to_compare(situation).map(plan => with_best_limit(situation, plan))
 }
 
-// Leaves out the plans that fill gaps if no gap can be filled.
 fn plans_to_compare(situation: Situation) -> List<Plan> {
-  candidates = plans.candidates(situation.jar, situation.holes)
-  if situation.late().can_help() { return candidates }
-  candidates.filter(plan => plan.held_back == 0)
+  worth_trying(situation, plans.candidates(situation.jar, situation.holes))
+}
+
+// Leaves out the plans that hold seed back if no gap can be filled.
+fn worth_trying(situation: Situation, take listed: List<Plan>) -> List<Plan> {
+  if situation.late().can_help() { return listed }
+  listed.filter(plan => plan.held_back == 0)
 }
 
 // Chooses a plan's limit for a gap by the same rule that chooses among the rows.
@@ -232,17 +235,20 @@ pub fn better_sowings(situation: Situation, chosen: Outlook) -> List<Outlook> {
   claim every row in result { row.plan.first.seeds + row.plan.held_back <= situation.jar }
   claim every row in result { is_better_for_the_field(row, chosen) }
   claim every row in result { row == outlook(situation, row.plan) }
+  claim every row in result {
+    plans.alternatives(situation.jar, situation.holes).has(row.plan)
+  }
 
-  // No sowing that does better goes unmentioned.
+  // No sowing that does better goes unmentioned, if it can fill a hole at all.
   claim every plan in plans.alternatives(situation.jar, situation.holes) {
-    if is_better_for_the_field(outlook(situation, plan), chosen) {
+    if plan.held_back == 0 or situation.late().can_help() {
       result.has(outlook(situation, plan))
+        == is_better_for_the_field(outlook(situation, plan), chosen)
     }
   }
 
-  plans.alternatives(situation.jar, situation.holes)
-    .map(plan => outlook(situation, plan))
-    .filter(row => row.does_better_than(chosen))
+  tried = worth_trying(situation, plans.alternatives(situation.jar, situation.holes))
+  parallel.map(tried, plan => outlook(situation, plan)).filter(row => row.does_better_than(chosen))
 }
 
 // Returns the row that a plan comes to if its gaps go unsown.

@@ -159,17 +159,21 @@ spec fn is_lighter(plan: Plan, other: Plan) -> Bool {
 
 // Lists the sowings that get no row in the table, but are mentioned if they do better.
 pub fn alternatives(jar: Size, holes: Holes) -> List<Plan> {
-  claim every plan in result { plan.first.holes == holes }
+  claim every plan in result { plan.first.holes == holes and plan.gap_limit == 3 }
   claim every plan in result { plan.first.seeds + plan.held_back <= jar }
-  claim result.size == if jar > 3 * holes { 1 } else { 0 }
-  claim if jar > 3 * holes { offers(result, sown: min(jar, 6 * holes), held_back: 0) }
+  claim result.size == if jar > 3 * holes { 2 } else { 1 }
+  claim if jar > 3 * holes { offers(result[..1], sown: min(jar, 6 * holes), held_back: 0) }
+  claim offers(result[result.size - 1..], sown: 0, held_back: min(jar, 3 * holes))
 
-  thick = Plan {
-    first: Sowing { holes, seeds: min(jar, max_per_hole_if_thick * holes) },
-    held_back: 0,
+  thick = Sowing { holes, seeds: min(jar, max_per_hole_if_thick * holes) }
+
+  // If nothing is sown at first, every hole is a gap.
+  waiting = Plan { first: Sowing { holes, seeds: 0 }, held_back: min(jar, max_per_hole * holes) }
+  if jar > max_per_hole * holes {
+    [Plan { first: thick, held_back: 0 }, waiting]
+  } else {
+    [waiting]
   }
-
-  if jar > max_per_hole * holes { [thick] } else { [] }
 }
 
 // Lists this plan with each limit for a gap, from the smallest. A plan that fills no gaps has only

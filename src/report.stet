@@ -136,11 +136,23 @@ fn suggestions(situation: Situation, chosen: Outlook) -> Text {
 
 // The odds are worded as in the table, since they're for the adviser to weigh against it.
 fn suggestion(row: Outlook) -> Text {
+  claim if row.plan.held_back == 0 {
+    result.starts_with("\nSowing {row.plan.first.seeds.with_noun("seed")} now, ")
+  } else if row.plan.first.seeds == 0 {
+    result.starts_with("\nWaiting to sow {row.plan.held_back.with_noun("seed")} later, ")
+  }
+
   claim result.ends_with(
     " odds of {row.odds.text()}, with {with_one_decimal(row.filled_tenths)} holes filled on average."
   )
 
-  sowing = "Sowing {row.plan.first.seeds.with_noun("seed")} now"
+  seeds = row.plan.seeds_needed().with_noun("seed")
+  sowing = if row.plan.held_back == 0 {
+    "Sowing {seeds} now"
+  } else {
+    "Waiting to sow {seeds} later"
+  }
+
   figures = "odds of {row.odds.text()}, with {with_one_decimal(row.filled_tenths)} holes filled"
   "\n{sowing}, spread evenly, would do better: {figures} on average."
 }
