@@ -1117,3 +1117,37 @@ test "waiting allows for the late chance, comes last, and keeps its percentage w
     ) == CommandResult { stdout: expected }
   })
 }
+
+test "an average of exactly a half goes up in a large field" with scenarios {
+  with_tool(() => {
+    expected = """
+      Test: 10 of 20 seeds sprouted.
+      The chance that a seed from the jar sprouts is 50.0%.
+      Nine times in ten, the jar's true rate is between 32.8% and 67.2%.
+
+      Field: 100,003 holes, where 70% of sprouts survive.
+      Jar: 100,003 seeds.
+      Enough: 80,003 filled holes.
+
+                                Sown  Held     Odds of       Average    Average
+         Seeds in each hole    first  back      enough  holes filled  seed used
+      >  1                   100,003     0  under 0.1%      35,001.1  100,003.0
+
+      Plan
+      - Sow 1 seed per hole in 100,003 holes.
+
+      Odds of at least 80,003 filled holes: under 0.1%.
+      No plan here is likely to reach that, so this is the one that fills the most holes.
+
+      """
+    expect run_command("--sprouted 10 --seeds 100003 --holes 100003 --survival 70%")
+      == CommandResult { stdout: expected }
+  })
+}
+
+test "an average of exactly 22,509.45 goes up" with scenarios {
+  with_tool(() => {
+    expect run_command("--sprouted 10 --seeds 50021 --holes 50021 --survival 90%").stdout
+      .contains("  22,509.5  ")
+  })
+}
