@@ -136,6 +136,12 @@ Nothing is simulated. The odds are exact apart from the rounding of floats, and 
 of a percent. They take the survival chances and the late chance as given, and leave out any other
 weather that hits every hole at once. NOTES.md lists the assumptions.
 
+A half is rounded up. Floats can leave an exact half a little short, so a figure that's very near
+one counts as a half:
+- An average may be short by a ten-trillionth of the most that it could be, or by 0.00000000005 if
+  that's more. With a million holes, that's at most 0.0000001 of a hole, or 0.0000009 of a seed.
+- A percentage may be short by 0.00000000005 of a percentage point.
+
 ## What's proved, and what's tested
 The proofs cover how the seed is divided and how a plan is chosen. **That the odds and averages are
 right is only tested**, so the rules below take them as the program works them out. They're compared
@@ -186,8 +192,8 @@ Only tested:
 - That a lower late survival or late chance never gives a plan better odds, and never changes the
   final figures of a row that holds nothing back.
 - That a row with poor odds would have none better with another limit for a gap.
-- That a figure of exactly a half is rounded up, so that equal plans tie. In a very large field,
-  such an average can be shown a tenth too low (see REVIEWS.md).
+- That a figure of exactly a half is rounded up, so that equal plans tie. test/halves.sh tries
+  fields of up to a million holes.
 - Reading the options.
 - The report's opening lines: the numbers that it repeats, the range for the jar's true rate, and
   the chance that a seed sprouts, including after a perfect test and with `--plain`.

@@ -143,8 +143,8 @@ fn outlook(situation: Situation, plan: Plan) -> Outlook {
 
   // So are the averages that settle a tie, to the nearest tenth of a hole or a seed.
   claim last forecast.forecast returned worked_out
-    and is_in_tenths(result.filled_tenths, worked_out.mean_filled)
-    and is_in_tenths(result.used_tenths, worked_out.mean_seeds_used)
+    and is_in_tenths(result.filled_tenths, worked_out.mean_filled, most: plan.seeds_needed())
+    and is_in_tenths(result.used_tenths, worked_out.mean_seeds_used, most: plan.seeds_needed())
 
   quality = Quality.after(situation.cloth)
   expected =
@@ -153,20 +153,25 @@ fn outlook(situation: Situation, plan: Plan) -> Outlook {
   Outlook {
     plan,
     odds: if is_possible { Percent.of_chance(expected.chance_of_enough) } else { :impossible },
-    filled_tenths: to_tenths(expected.mean_filled),
-    used_tenths: to_tenths(expected.mean_seeds_used),
+    filled_tenths: to_tenths(
+      expected.mean_filled,
+      most: min(plan.first.holes, plan.seeds_needed()),
+    ),
+    used_tenths: to_tenths(expected.mean_seeds_used, most: plan.seeds_needed()),
   }
 }
 
-// The second allowance is for a mean that's too large for a float to hold its tenths.
-spec fn is_in_tenths(tenths: Int, mean: F64) -> Bool {
-  (F64(tenths) - 10.0 * mean).abs() <= 0.5 + 1e-9 + 1e-14 * mean.abs()
+// The first two allowances are for a mean that counts as a half. The third is for one that's too
+// large for a float to hold its tenths.
+spec fn is_in_tenths(tenths: Int, mean: F64, most: Int) -> Bool {
+  (F64(tenths) - 10.0 * mean).abs() <= 0.5 + 1e-9 + 1.1e-12 * F64(most) + 1e-14 * mean.abs()
 }
 
-fn to_tenths(mean: F64) -> Int {
-  claim is_in_tenths(result, mean)
+fn to_tenths(mean: F64, most: Size) -> Int {
+  claim is_in_tenths(result, mean, most)
 
-  rounding.nearest(mean * 10.0).to_int() else panic("a mean is no more than the seeds in the jar")
+  rounding.nearest(mean * 10.0, most: 10 * most).to_int()
+    else panic("a mean is no more than the seeds in the jar")
 }
 
 // Odds below 5.0% aren't worth giving up holes for.

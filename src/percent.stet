@@ -13,7 +13,7 @@ pub type Wording = percentage | in_ten
 pub fn Percent.of_chance(chance: F64) -> Percent {
   claim result is :about(tenths) and (F64(tenths) - 1000.0 * chance).abs() <= 0.5 + 1e-9
 
-  rounded = rounding.nearest(chance * 1000.0)
+  rounded = rounding.nearest(chance * 1000.0, most: 1000)
   :about(rounded.to_int(0, 1000) else panic("a chance is between 0 and 1"))
 }
 
