@@ -1151,3 +1151,29 @@ test "an average of exactly 22,509.45 goes up" with scenarios {
       .contains("  22,509.5  ")
   })
 }
+
+test "a rate of 0.74998% is shown as 0.7%" with scenarios {
+  with_tool(() => {
+    expected = """
+      Test: 3 of 182 seeds sprouted.
+      The chance that a seed from the jar sprouts is 2.2%.
+      Nine times in ten, the jar's true rate is between 0.7% and 4.2%.
+
+      Field: 1 hole, where 100% of sprouts survive.
+      Jar: 0 seeds.
+      Enough: 1 filled hole.
+
+      The jar is empty, so there's nothing to sow.
+
+      """
+    expect run_command("--sprouted 3 --tested 182 --seeds 0 --holes 1 --survival 100%")
+      == CommandResult { stdout: expected }
+  })
+}
+
+test "a rate of 37.449997% is shown as 37.4%" with scenarios {
+  with_tool(() => {
+    expect run_command("--sprouted 57 --tested 181 --seeds 0 --holes 1 --survival 100%").stdout
+      .contains(" and 37.4%.\n")
+  })
+}
