@@ -197,6 +197,8 @@ Only tested:
 - Reading the options.
 - The report's opening lines: the numbers that it repeats, the range for the jar's true rate, and
   the chance that a seed sprouts, including after a perfect test and with `--plain`.
+  slow/ranges.stet checks the range after every allowed test. Run that by hand, as
+  `stet build slow/ranges.stet -o tmp/ranges && tmp/ranges`.
 - Putting the rest into print: the digits of each percentage and average, the layout of the table,
   which words stand beside each range of gaps, the order of the steps and the rest of the wording.
   One test reads reports as a household would, and follows them for every number of gaps.

@@ -28,13 +28,14 @@ pub fn Quality.mean(self) -> F64 {
   F64(@sprouting) / F64(@sprouting + @failing)
 }
 
-// Returns the rate that the jar's true rate is below, with the given chance, to six decimal places.
+// Returns the rate that the jar's true rate is below, with the given chance, to twelve decimal
+// places. It takes many to tell which tenth of a percent some rates are nearest to.
 pub fn Quality.quantile(self, chance: Chance) -> F64 {
   // Chebyshev's inequality gives the first bounds.
   variance = @mean() * (1.0 - @mean()) / F64(@sprouting + @failing + 1)
   reach = (variance / min(chance, 1.0 - chance)).sqrt()
   var low = max(@mean() - reach, 0.0), high = min(@mean() + reach, 1.0)
-  while high - low > 1e-6 {
+  while high - low > 1e-13 {
     middle = (low + high) / 2.0
     if @chance_below(middle) < chance { low = middle } else { high = middle }
   }
