@@ -143,7 +143,11 @@ fn outlook(situation: Situation, plan: Plan) -> Outlook {
 
   // So are the averages that settle a tie, to the nearest tenth of a hole or a seed.
   claim last forecast.forecast returned worked_out
-    and is_in_tenths(result.filled_tenths, worked_out.mean_filled, most: plan.seeds_needed())
+    and is_in_tenths(
+      result.filled_tenths,
+      worked_out.mean_filled,
+      most: min(plan.first.holes, plan.seeds_needed()),
+    )
     and is_in_tenths(result.used_tenths, worked_out.mean_seeds_used, most: plan.seeds_needed())
 
   quality = Quality.after(situation.cloth)
