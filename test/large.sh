@@ -21,6 +21,17 @@ expect_line '^>  3, then up to 6 per gap +300,000 +600,000 +88\.4% +93,049\.4 +3
 expect_line '^If the gaps go unsown, the odds are 82\.8%, with 90,000\.0 holes filled on average\.$'
 expect_line ' at least 1% of late sprouts survive\.$'
 
+# Six seeds leave a hole empty with chance q^6, which averages 1/28. That's below 20% with a chance
+# of 1 - (1 - 0.2^(1/6))^2.
+"$PROGRAM" --sprouted 1 --tested 1 --seeds 900000 --holes 100000 --survival 100% \
+  --late-chance 0% > out
+expect_line '^Sowing 600,000 seeds now, .* odds of 94\.5%, with 96,428\.6 holes filled'
+
+# Half of the time, waiting does as well as one per hole did in the first field above.
+"$PROGRAM" --sprouted 1 --tested 1 --seeds 100000 --holes 100000 --survival 1% \
+  --late-survival 100% --late-chance 50% > out
+expect_line '^Waiting to sow 100,000 seeds later, .* odds of 18\.0%, with 33,333\.3 holes filled'
+
 largest_jar=72057594037927936
 "$PROGRAM" --sprouted 1000 --tested 1000 --seeds $largest_jar --holes 100 --survival 1 > out
 expect_line '^Odds of at least 80 filled holes: over 99\.9%\.$'
