@@ -59,6 +59,8 @@ None.
 - Just when the recommended plan holds seed back, two more lines follow its odds, after any sentence
   about poor odds. The first repeats the figures of the row with the same first sowing and nothing
   held back. The second is the break-even.
+- A sowing that would do better is compared with the recommended plan at the late figures as given.
+  The break-even takes no account of it, and seed that it would use may still be called spare.
 - The break-even is the lowest whole percent of late survival at which the plan would be chosen over
   every row that holds nothing back, ties and the table's order included. The plan keeps its own
   limit, and the late chance stays as given. It's from 1% to 100%, and being a whole percent, it can

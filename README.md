@@ -71,14 +71,15 @@ are *poor*.
 The same rule picks each row's limit for a gap, and the break-even below.
 
 ## If the later sowing may do worse
-Late seedlings are shaded, and the rains may end first. With `--late-survival 35%`, the plan above
-falls to 80.3%, and "2, then fill gaps" is chosen, at 95.7%. `--late-chance` is one event for the
-whole field: either the gaps are all sown, or the held seed stays in the jar and doesn't count as
-used. Every row's odds and averages allow for both. If either is 0, no row fills gaps.
+Late seedlings are shaded, and the rains may end first. With `--late-survival 35%`, the row that
+was chosen above falls to 83.0%, even with up to 4 per gap, and "2, then fill gaps" wins, at 95.7%.
+`--late-chance` is one event for the whole field: either the gaps are all sown, or the held seed
+stays in the jar and doesn't count as used. Every row's odds and averages allow for both. If either
+is 0, no row fills gaps.
 
-Those two figures are often guesses, so a plan that holds seed back always says what that
-risks: its figures if the gaps go unsown, and its break-even. That's the lowest whole percent of
-late survival at which it would still be chosen over every row that holds nothing back, with its own
+Those two figures are often guesses, so a plan that holds seed back always says what that risks:
+its figures if the gaps go unsown, and its break-even. That's the lowest whole percent of late
+survival at which it would still be chosen over every row that holds nothing back, with its own
 limit for a gap and the same late chance. At that percent, another plan that fills gaps may be
 better still.
 
@@ -102,7 +103,7 @@ break-even, and keep their percentages with `--plain`. A report with no plan has
 
 ## Reading it aloud
 With `--plain`, three chances are given as so many in ten: that a seed sprouts, the odds of enough,
-and the odds if the gaps go unsown. For the field above, with `--late-survival 35%`, they read:
+and the odds if the gaps go unsown. For the first field, with `--late-survival 35%`, they read:
 
 ```text
 The chance that a seed from the jar sprouts is about 8 in 10.
@@ -172,11 +173,14 @@ Proved for every input that gets an answer:
 - **The late figures.** Every row is worked out from the late survival and the late chance that were
   read, or their defaults. The first sowing has `--survival`, and the later one the late survival.
   For any one sprouting rate, the late figures don't change a row that holds nothing back.
-- **What holding back risks.** The two closing lines are there just when the chosen plan holds seed
+- **What holding back risks.** The two lines about it are there just when the chosen plan holds seed
   back. The first has the figures of the row with the same first sowing and nothing held back. At
   the break-even, the plan beats every row that holds nothing back. If that's 2% or more, at one
   percent less it doesn't. That it wins at every higher percent, and at no lower one, is only
   tested.
+- **Sowings that would do better.** Each of the two gets a line just when it beats the chosen plan
+  on odds and holes alone, except that waiting isn't tried if a late figure is 0. The line has that
+  sowing's own seed and figures, and the jar holds that much seed.
 - **The report.** Unless the options are refused, the command prints the advice for the numbers that
   were read. If it has a plan, just one row is marked `>`, and that row, the steps and the closing
   odds all belong to the chosen plan.
@@ -191,6 +195,8 @@ Only tested:
   fractions for 100, and closed formulas for up to 5,000. Both models cover the late figures.
 - That a lower late survival or late chance never gives a plan better odds, and never changes the
   final figures of a row that holds nothing back.
+- That waiting never does better if a late figure is 0, and that its line follows the other. Both
+  lines are compared with a model for up to 12 holes, and with closed formulas for 100,000.
 - That a row with poor odds would have none better with another limit for a gap.
 - That a figure of exactly a half is rounded up, so that equal plans tie. test/halves.sh tries
   fields of up to a million holes.

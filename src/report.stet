@@ -131,6 +131,9 @@ fn risks(situation: Situation, rows: [Outlook], chosen: Size, wording: Wording) 
 
 // Returns the report's last lines, one for each sowing that does better than the chosen plan.
 fn suggestions(situation: Situation, chosen: Outlook) -> Text {
+  // Each is printed once, and nothing else is.
+  claim result == advice.better_sowings(situation, chosen).map(row => suggestion(row)).join("")
+
   advice.better_sowings(situation, chosen).map(row => suggestion(row)).join("")
 }
 
