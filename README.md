@@ -68,7 +68,8 @@ are *poor*.
   seed, and then the first listed. So a row can show better odds than the chosen one, but only if
   both are poor.
 
-The same rule picks each row's limit for a gap, and the break-even below.
+The same rule picks each row's limit for a gap, where a tie goes to the smallest, and the break-even
+below.
 
 ## If the later sowing may do worse
 Late seedlings are shaded, and the rains may end first. With `--late-survival 35%`, the row that
@@ -80,8 +81,9 @@ is 0, no row fills gaps.
 Those two figures are often guesses, so a plan that holds seed back always says what that risks:
 its figures if the gaps go unsown, and its break-even. That's the lowest whole percent of late
 survival at which it would still be chosen over every row that holds nothing back, with its own
-limit for a gap and the same late chance. At that percent, another plan that fills gaps may be
-better still.
+limit for a gap and the same late chance. It's from 1% to 100%, and being a whole percent, it can be
+just above a late survival such as 20.5% at which the plan already wins. At that percent, another
+plan that fills gaps may be better still.
 
 ## Sowings that would do better
 The report's last lines mention any sowing below that beats the chosen plan on odds and holes alone,
@@ -99,7 +101,8 @@ Waiting to sow 100 seeds later, spread evenly, would do better: odds of 93.9%, w
   Both figures allow for the late chance: without the later sowing, no hole is filled.
 
 These lines are for the adviser to weigh. They add no row, change neither the plan nor the
-break-even, and keep their percentages with `--plain`. A report with no plan has none.
+break-even, and keep their percentages with `--plain`. Seed that they would use may still be called
+spare. A report with no plan has none.
 
 ## Reading it aloud
 With `--plain`, three chances are given as so many in ten: that a seed sprouts, the odds of enough,
