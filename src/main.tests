@@ -310,6 +310,7 @@ test "refuses counts that can't be right" with scenarios {
       ("--sprouted 9 --seeds -1 --holes 5", "--seeds must be at least 0, and not too large"),
       ("--sprouted 9 --seeds 9 --holes 0", "--holes must be 1 to 1000000"),
       ("--sprouted 9 --seeds 9 --holes 5 --enough 6", "--enough is more than --holes"),
+      ("--sprouted 17 --seeds 50 --holes 20 --enough 21", "--enough is more than --holes"),
       ("--sprouted 9 --seeds 9 --holes 5 --enough 2000000", "--enough is more than --holes"),
       ("--sprouted 9 --seeds 9 --holes 99999999999999999999", "--holes must be 1 to 1000000"),
       (
@@ -1175,5 +1176,226 @@ test "a rate of 37.449997% is shown as 37.4%" with scenarios {
   with_tool(() => {
     expect run_command("--sprouted 57 --tested 181 --seeds 0 --holes 1 --survival 100%").stdout
       .contains(" and 37.4%.\n")
+  })
+}
+
+test "both suggested sowings follow the other closing lines" with scenarios {
+  with_tool(() => {
+    expected = """
+      Test: 17 of 20 seeds sprouted.
+      The chance that a seed from the jar sprouts is 81.8%.
+      Nine times in ten, the jar's true rate is between 67.1% and 93.2%.
+
+      Field: 10 holes, where 20% of sprouts survive.
+      Late sprouts: 90% survive.
+      Chance that the gaps can be sown: 6.5%.
+      Jar: 32 seeds.
+      Enough: 10 filled holes.
+
+                              Sown  Held     Odds of       Average    Average
+         Seeds in each hole  first  back      enough  holes filled  seed used
+         1                      10     0  under 0.1%           1.6       10.0
+         1, then fill gaps      10    22        4.6%           2.2       11.4
+         2                      20     0  under 0.1%           3.0       20.0
+         2, then fill gaps      20    12        2.8%           3.4       20.8
+         3                      30     0  under 0.1%           4.1       30.0
+      >  3, then fill gaps      30     2        0.1%           4.2       30.1
+
+      Plan
+      - Sow 3 seeds per hole in 10 holes.
+      - Hold back 2 seeds for the gaps.
+      - Once the seedlings are established, count the holes that have none, and sow those:
+          1 gap         2 seeds in each
+          2 gaps        1 seed in each
+          3 to 10 gaps  1 seed in each while the seed lasts
+
+      Odds of at least 10 filled holes: 0.1%.
+      No plan here is likely to reach that, so this is the one that fills the most holes.
+      If the gaps go unsown, the odds are under 0.1%, with 4.1 holes filled on average.
+      This plan beats holding nothing back as long as at least 7% of late sprouts survive.
+      Sowing 32 seeds now, spread evenly, would do better: odds of under 0.1%, with 4.3 holes filled on average.
+      Waiting to sow 30 seeds later, spread evenly, would do better: odds of 5.3%, with 0.6 holes filled on average.
+
+      """
+    expect run_command(
+      "--sprouted 17 --seeds 32 --holes 10 --enough 10 --survival 20% --late-survival 90% --late-chance 6.5%"
+    ) == CommandResult { stdout: expected }
+  })
+}
+
+test "of plans that all show over 99.9%, the one that uses the least seed wins" with scenarios {
+  with_tool(() => {
+    expected = """
+      Test: 20 of 20 seeds sprouted.
+      The chance that a seed from the jar sprouts is more than 9 in 10.
+      Nine times in ten, the jar's true rate is between 86.7% and 99.8%.
+
+      Field: 20 holes, where 80% of sprouts survive.
+      Jar: 60 seeds.
+      Enough: 16 filled holes.
+
+                              Sown  Held     Odds of       Average    Average
+         Seeds in each hole  first  back      enough  holes filled  seed used
+         1                      20     0       48.1%          15.3       20.0
+      >  1, then fill gaps      20    40  over 99.9%          19.9       34.2
+         2                      40     0       99.1%          18.9       40.0
+         2, then fill gaps      40    20  over 99.9%          20.0       43.4
+         3                      60     0  over 99.9%          19.7       60.0
+
+      Plan
+      - Sow 1 seed per hole in 20 holes.
+      - Hold back 40 seeds for the gaps.
+      - Once the seedlings are established, count the holes that have none, and sow those:
+          1 to 13 gaps   3 seeds in each
+          14 to 20 gaps  2 seeds in each, then a third while the seed lasts
+
+      Odds of at least 16 filled holes: more than 9 in 10.
+      If the gaps go unsown, the odds are about 5 in 10, with 15.3 holes filled on average.
+      This plan beats holding nothing back as long as at least 55% of late sprouts survive.
+
+      """
+    expect run_command("--sprouted 20 --seeds 60 --holes 20 --survival 80% --plain")
+      == CommandResult { stdout: expected }
+  })
+}
+
+test "the advice to wait stands however small the late chance is" with scenarios {
+  with_tool(() => {
+    expected = """
+      Test: 17 of 20 seeds sprouted.
+      The chance that a seed from the jar sprouts is 81.8%.
+      Nine times in ten, the jar's true rate is between 67.1% and 93.2%.
+
+      Field: 20 holes, where 0% of sprouts survive.
+      Late sprouts: 70% survive.
+      Chance that the gaps can be sown: 1%.
+      Jar: 50 seeds.
+      Enough: 16 filled holes.
+
+      No sprout from the first sowing would survive, so wait and sow later.
+
+      """
+    expect run_command(
+      "--sprouted 17 --seeds 50 --holes 20 --survival 0% --late-survival 70% --late-chance 1%"
+    ) == CommandResult { stdout: expected }
+  })
+}
+
+test "with no survival and no later sowing, the seed stays in the jar" with scenarios {
+  with_tool(() => {
+    expected = """
+      Test: 0 of 20 seeds sprouted.
+      The chance that a seed from the jar sprouts is less than 1 in 10.
+      Nine times in ten, the jar's true rate is between 0.2% and 13.3%.
+
+      Field: 20 holes, where 0% of sprouts survive.
+      Late sprouts: 70% survive.
+      Chance that the gaps can be sown: 0%.
+      Jar: 50 seeds.
+      Enough: 16 filled holes.
+
+      No sprout would survive, so keep the seed in the jar.
+
+      """
+    expect run_command(
+      "--sprouted 0 --seeds 50 --holes 20 --survival 0% --late-survival 70% --late-chance 0% --plain"
+    ) == CommandResult { stdout: expected }
+  })
+}
+
+test "when every row shows the same odds and holes, the least seed wins" with scenarios {
+  with_tool(() => {
+    expected = """
+      Test: 0 of 20 seeds sprouted.
+      The chance that a seed from the jar sprouts is 4.5%.
+      Nine times in ten, the jar's true rate is between 0.2% and 13.3%.
+
+      Field: 10 holes, where 1% of sprouts survive.
+      Jar: 100 seeds.
+      Enough: 8 filled holes.
+
+                              Sown  Held     Odds of       Average    Average
+         Seeds in each hole  first  back      enough  holes filled  seed used
+      >  1                      10     0  under 0.1%           0.0       10.0
+         1, then fill gaps      10    30  under 0.1%           0.0       40.0
+         2                      20     0  under 0.1%           0.0       20.0
+         2, then fill gaps      20    30  under 0.1%           0.0       50.0
+         3                      30     0  under 0.1%           0.0       30.0
+         3, then fill gaps      30    30  under 0.1%           0.0       60.0
+
+      Plan
+      - Sow 1 seed per hole in 10 holes.
+      - That leaves at least 90 seeds to spare.
+
+      Odds of at least 8 filled holes: under 0.1%.
+      No plan here is likely to reach that, and none fills noticeably more holes than this one.
+
+      """
+    expect run_command("--sprouted 0 --seeds 100 --holes 10 --survival 1%")
+      == CommandResult { stdout: expected }
+  })
+}
+
+test "a late survival of 0 leaves out the rows that fill gaps" with scenarios {
+  with_tool(() => {
+    expected = """
+      Test: 15 of 20 seeds sprouted.
+      The chance that a seed from the jar sprouts is 72.7%.
+      Nine times in ten, the jar's true rate is between 56.3% and 86.8%.
+
+      Field: 12 holes, where 62.5% of sprouts survive.
+      Late sprouts: 0% survive.
+      Jar: 36 seeds.
+      Enough: 10 filled holes.
+
+                              Sown  Held  Odds of       Average    Average
+         Seeds in each hole  first  back   enough  holes filled  seed used
+         1                      12     0     1.3%           5.5       12.0
+         2                      24     0    27.9%           8.4       24.0
+      >  3                      36     0    67.2%          10.0       36.0
+
+      Plan
+      - Sow 3 seeds per hole in 12 holes.
+
+      Odds of at least 10 filled holes: 67.2%.
+
+      """
+    expect run_command(
+      "--sprouted 15 --seeds 36 --holes 12 --survival 10% --survival 0.625 --late-survival 0"
+    ) == CommandResult { stdout: expected }
+  })
+}
+
+test "a field of one hole is worded in the singular, and its break-even is rounded up"
+    with scenarios {
+  with_tool(() => {
+    expected = """
+      Test: 1 of 2 seeds sprouted.
+      The chance that a seed from the jar sprouts is 50.0%.
+      Nine times in ten, the jar's true rate is between 13.5% and 86.5%.
+
+      Field: 1 hole, where 50.5% of sprouts survive.
+      Jar: 2 seeds.
+      Enough: 1 filled hole.
+
+                              Sown  Held  Odds of       Average    Average
+         Seeds in each hole  first  back   enough  holes filled  seed used
+         1                       1     0    25.3%           0.3        1.0
+      >  1, then fill gaps       1     1    42.8%           0.4        1.7
+         2                       2     0    42.8%           0.4        2.0
+
+      Plan
+      - Sow 1 seed per hole in 1 hole.
+      - Hold back 1 seed for the gaps.
+      - Once the seedlings are established, count the holes that have none, and sow those:
+          1 gap  1 seed in each
+
+      Odds of at least 1 filled hole: 42.8%.
+      If the gaps go unsown, the odds are 25.3%, with 0.3 holes filled on average.
+      This plan beats holding nothing back as long as at least 51% of late sprouts survive.
+
+      """
+    expect run_command("--sprouted 1 --tested 2 --seeds 2 --holes 1 --survival 50.5%")
+      == CommandResult { stdout: expected }
   })
 }
