@@ -1,11 +1,11 @@
 // Compares the plans for a household, and chooses one.
 import parallel
+import ./average { Average }
 import ./binomial { Chance }
 import ./forecast { Late }
 import ./percent { Percent }
 import ./plans { Holes, Plan }
 import ./quality { Quality, SproutTest }
-import ./rounding
 
 // What the adviser enters.
 pub data Situation {
@@ -27,8 +27,7 @@ pub fn Situation.late(self) -> Late {
 }
 
 // A plan's forecast, rounded as it's shown, so that the choice can be checked against the table.
-// The averages are counted in tenths of a hole or a seed.
-pub data Outlook { plan: Plan, odds: Percent, filled_tenths: Int, used_tenths: Int }
+pub data Outlook { plan: Plan, odds: Percent, filled: Average, used: Average }
 
 // Returns 80% of the holes, rounded up.
 pub fn default_enough(holes: Holes) -> Holes {
@@ -104,20 +103,20 @@ fn with_best_limit(situation: Situation, plan: Plan) -> Outlook {
 
 spec fn shows_better(row: Outlook, other: Outlook) -> Bool {
   is_better_for_the_field(row, other)
-    or (is_as_good_for_the_field(row, other) and row.used_tenths < other.used_tenths)
+    or (is_as_good_for_the_field(row, other) and row.used.tenths < other.used.tenths)
 }
 
 spec fn is_better_for_the_field(row: Outlook, other: Outlook) -> Bool {
   if shows_poor_odds(row) and shows_poor_odds(other) {
-    row.filled_tenths > other.filled_tenths
-      or (row.filled_tenths == other.filled_tenths and row.odds.rank() > other.odds.rank())
+    row.filled.tenths > other.filled.tenths
+      or (row.filled == other.filled and row.odds.rank() > other.odds.rank())
   } else {
     row.odds.rank() > other.odds.rank()
   }
 }
 
 spec fn is_as_good_for_the_field(row: Outlook, other: Outlook) -> Bool {
-  row.odds == other.odds and (row.filled_tenths == other.filled_tenths or not shows_poor_odds(row))
+  row.odds == other.odds and (row.filled == other.filled or not shows_poor_odds(row))
 }
 
 spec fn shows_poor_odds(row: Outlook) -> Bool { row.odds is :impossible | :about(0..=49) }
@@ -143,12 +142,12 @@ fn outlook(situation: Situation, plan: Plan) -> Outlook {
 
   // So are the averages that settle a tie, to the nearest tenth of a hole or a seed.
   claim last forecast.forecast returned worked_out
-    and is_in_tenths(
-      result.filled_tenths,
+    and average.is_nearest(
+      result.filled,
       worked_out.mean_filled,
       most: min(plan.first.holes, plan.seeds_needed()),
     )
-    and is_in_tenths(result.used_tenths, worked_out.mean_seeds_used, most: plan.seeds_needed())
+    and average.is_nearest(result.used, worked_out.mean_seeds_used, most: plan.seeds_needed())
 
   quality = Quality.after(situation.cloth)
   expected =
@@ -157,25 +156,9 @@ fn outlook(situation: Situation, plan: Plan) -> Outlook {
   Outlook {
     plan,
     odds: if is_possible { Percent.of_chance(expected.chance_of_enough) } else { :impossible },
-    filled_tenths: to_tenths(
-      expected.mean_filled,
-      most: min(plan.first.holes, plan.seeds_needed()),
-    ),
-    used_tenths: to_tenths(expected.mean_seeds_used, most: plan.seeds_needed()),
+    filled: Average.of_mean(expected.mean_filled, most: min(plan.first.holes, plan.seeds_needed())),
+    used: Average.of_mean(expected.mean_seeds_used, most: plan.seeds_needed()),
   }
-}
-
-// The first two allowances are for a mean that counts as a half. The third is for one that's too
-// large for a float to hold its tenths.
-spec fn is_in_tenths(tenths: Int, mean: F64, most: Int) -> Bool {
-  (F64(tenths) - 10.0 * mean).abs() <= 0.5 + 1e-9 + 1.1e-12 * F64(most) + 1e-14 * mean.abs()
-}
-
-fn to_tenths(mean: F64, most: Size) -> Int {
-  claim is_in_tenths(result, mean, most)
-
-  rounding.nearest(mean * 10.0, most: 10 * most).to_int()
-    else panic("a mean is no more than the seeds in the jar")
 }
 
 // Odds below 5.0% aren't worth giving up holes for.
@@ -199,21 +182,19 @@ pub fn choose(rows: [Outlook]) -> Size {
 
   // No holes are given up for poor odds.
   claim if shows_poor_odds(rows[result]) {
-    every row in rows { rows[result].filled_tenths >= row.filled_tenths }
+    every row in rows { rows[result].filled.tenths >= row.filled.tenths }
   }
 
   // Of plans that fill as many holes, none shows better odds.
   claim every row in rows {
-    if row.filled_tenths == rows[result].filled_tenths {
-      rows[result].odds.rank() >= row.odds.rank()
-    }
+    if row.filled == rows[result].filled { rows[result].odds.rank() >= row.odds.rank() }
   }
 
   // Where the odds and the holes can't tell plans apart, the least seed wins, and then the first.
   claim every index, row in rows {
     if is_as_good_for_the_field(row, rows[result]) {
-      rows[result].used_tenths < row.used_tenths
-        or (rows[result].used_tenths == row.used_tenths and result <= index)
+      rows[result].used.tenths < row.used.tenths
+        or (rows[result].used == row.used and result <= index)
     }
   }
 
@@ -227,13 +208,13 @@ pub fn choose(rows: [Outlook]) -> Size {
 
 fn Outlook.beats(self, other: Outlook) -> Bool {
   @does_better_than(other)
-    or (not other.does_better_than(self) and @used_tenths < other.used_tenths)
+    or (not other.does_better_than(self) and @used.tenths < other.used.tenths)
 }
 
 // Compares the odds and the holes filled, and not the seed used.
 fn Outlook.does_better_than(self, other: Outlook) -> Bool {
-  if @has_poor_odds() and other.has_poor_odds() and @filled_tenths != other.filled_tenths {
-    return @filled_tenths > other.filled_tenths
+  if @has_poor_odds() and other.has_poor_odds() and @filled != other.filled {
+    return @filled.tenths > other.filled.tenths
   }
 
   @odds.rank() > other.odds.rank()

@@ -124,8 +124,8 @@ test "every figure for a single hole is its exact fraction, rounded" {
         compare(Situation { cloth, jar: 2, holes: 1, survival: F64(percent) / 100.0, enough: 1 })
       for index, (filled, used) in [(one, whole), (either, 2 * whole - one), (either, 2 * whole)] {
         expect rows[index].odds == :about(rounded_ratio(1000 * filled, whole))
-        expect rows[index].filled_tenths == rounded_ratio(10 * filled, whole)
-        expect rows[index].used_tenths == rounded_ratio(10 * used, whole)
+        expect rows[index].filled.tenths == rounded_ratio(10 * filled, whole)
+        expect rows[index].used.tenths == rounded_ratio(10 * used, whole)
       }
     }
   }

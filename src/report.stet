@@ -97,7 +97,7 @@ fn verdict(row: Outlook, rows: [Outlook], enough: Int, wording: Wording) -> Text
 
   // A plan that shows the same average may fill slightly more.
   unlikely = "{odds}\nNo plan here is likely to reach that"
-  if rows.count(other => other.filled_tenths == row.filled_tenths) > 1 {
+  if rows.count(other => other.filled == row.filled) > 1 {
     "{unlikely}, and none fills noticeably more holes than this one."
   } else {
     "{unlikely}, so this is the one that fills the most holes."
@@ -111,7 +111,7 @@ fn risks(situation: Situation, rows: [Outlook], chosen: Size, wording: Wording) 
   claim if rows[chosen].plan.held_back > 0 {
     row = advice.with_gaps_unsown(rows, rows[chosen].plan)
     chance = row.odds.worded(wording)
-    holes = with_one_decimal(row.filled_tenths)
+    holes = row.filled.text()
     lowest = advice.break_even(situation, rows, chosen)
     result.starts_with("\nIf the gaps go unsown, the odds are {chance}, with {holes} ")
       and result.ends_with(" at least {lowest}% of late sprouts survive.")
@@ -120,7 +120,7 @@ fn risks(situation: Situation, rows: [Outlook], chosen: Size, wording: Wording) 
   if rows[chosen].plan.held_back == 0 { return "" }
 
   unsown = advice.with_gaps_unsown(rows, rows[chosen].plan)
-  (odds, filled) = (unsown.odds.worded(wording), with_one_decimal(unsown.filled_tenths))
+  (odds, filled) = (unsown.odds.worded(wording), unsown.filled.text())
   percent = advice.break_even(situation, rows, chosen)
   """
 
@@ -146,7 +146,7 @@ fn suggestion(row: Outlook) -> Text {
   }
 
   claim result.ends_with(
-    " odds of {row.odds.text()}, with {with_one_decimal(row.filled_tenths)} holes filled on average."
+    " odds of {row.odds.text()}, with {row.filled.text()} holes filled on average."
   )
 
   seeds = row.plan.seeds_needed().with_noun("seed")
@@ -156,7 +156,7 @@ fn suggestion(row: Outlook) -> Text {
     "Waiting to sow {seeds} later"
   }
 
-  figures = "odds of {row.odds.text()}, with {with_one_decimal(row.filled_tenths)} holes filled"
+  figures = "odds of {row.odds.text()}, with {row.filled.text()} holes filled"
   "\n{sowing}, spread evenly, would do better: {figures} on average."
 }
 
@@ -181,8 +181,8 @@ fn row_cells(row: Outlook, is_marked: Bool) -> List<Text> {
   claim result[2] == row.plan.first.seeds.with_commas()
   claim result[3] == row.plan.held_back.with_commas()
   claim result[1] == plan_name(row.plan)
-  claim result[5] == with_one_decimal(row.filled_tenths)
-  claim result[6] == with_one_decimal(row.used_tenths)
+  claim result[5] == row.filled.text()
+  claim result[6] == row.used.text()
 
   [
     if is_marked { ">" } else { "" },
@@ -190,8 +190,8 @@ fn row_cells(row: Outlook, is_marked: Bool) -> List<Text> {
     row.plan.first.seeds.with_commas(),
     row.plan.held_back.with_commas(),
     row.odds.text(),
-    with_one_decimal(row.filled_tenths),
-    with_one_decimal(row.used_tenths),
+    row.filled.text(),
+    row.used.text(),
   ]
 }
 
@@ -212,5 +212,3 @@ fn plan_name(plan: Plan) -> Text {
   if plan.gap_limit == plans.max_per_hole { return "{lighter.seeds_each}, then fill gaps" }
   "{lighter.seeds_each}, then up to {plan.gap_limit} per gap"
 }
-
-fn with_one_decimal(tenths: Int) -> Text { "{(tenths / 10).with_commas()}.{tenths % 10}" }
