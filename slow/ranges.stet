@@ -1,10 +1,10 @@
 // Checks the range for the jar's true rate, as the report prints it, after every allowed test.
 // That takes minutes unless it's optimized, so it isn't in test/.
 import io
-import /src/advice { Situation }
 import /src/percent { Percent }
 import /src/quality { SproutTest, max_tested }
 import /src/report
+import /src/situation { Situation }
 
 // The true rate is below x just as often as `tested + 1` tries, each with the chance x, have more
 // than `sprouted` successes. This holds the chance of at least each number of successes.

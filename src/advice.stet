@@ -1,41 +1,14 @@
 // Compares the plans for a household, and chooses one.
 import parallel
 import ./average { Average }
-import ./binomial { Chance }
-import ./forecast { Late }
+import ./forecast
 import ./percent { Percent }
-import ./plans { Holes, Plan }
-import ./quality { Quality, SproutTest }
-
-// What the adviser enters.
-pub data Situation {
-  cloth: SproutTest,
-  jar: Size,
-  holes: Holes,
-  survival: Chance,
-  enough: Holes,
-  late_survival: Chance? = none,
-  late_chance: Chance? = none,
-} where enough <= holes
-
-// Unless the adviser says otherwise, the later sowing is certain, and does as well as the first.
-pub fn Situation.late(self) -> Late {
-  claim result.survival == if @late_survival is some(given) { given } else { @survival }
-  claim result.chance == if @late_chance is some(given) { given } else { 1.0 }
-
-  Late { survival: @late_survival else @survival, chance: @late_chance else 1.0 }
-}
+import ./plans { Plan }
+import ./quality { Quality }
+import ./situation { Situation }
 
 // A plan's forecast, rounded as it's shown, so that the choice can be checked against the table.
 pub data Outlook { plan: Plan, odds: Percent, filled: Average, used: Average }
-
-// Returns 80% of the holes, rounded up.
-pub fn default_enough(holes: Holes) -> Holes {
-  claim 5 * (result - 1) < 4 * holes <= 5 * result
-  claim result <= holes
-
-  holes - holes / 5
-}
 
 pub fn compare(situation: Situation) -> List<Outlook> {
   // If only late sprouts would survive, the advice is to wait, and these plans don't apply.
@@ -277,15 +250,6 @@ pub fn break_even(situation: Situation, rows: [Outlook], chosen: Size) -> Int {
   }
 
   wins_at
-}
-
-fn Situation.at_late_percent(self, percent: Int) -> Situation {
-  require 0 <= percent <= 100
-  claim result.late().survival == F64(percent) / 100.0
-  claim result.late().chance == @late().chance
-  claim Situation { ..result, late_survival: @late_survival } == self
-
-  Situation { ..self, late_survival: F64(percent) / 100.0 }
 }
 
 // With `tried` in this position, no row that holds nothing back does better, or ties from above it.

@@ -1,6 +1,7 @@
-fn situation(sprouted: Size, jar: Size, survival: Chance, enough: Holes = 80) -> Situation {
-  Situation { cloth: SproutTest { sprouted, tested: 20 }, jar, holes: 100, survival, enough }
-}
+import ./binomial { Chance }
+import ./forecast { Late }
+import ./quality { SproutTest }
+import ./situation { of_twenty }
 
 // Returns the seeds that the chosen plan sows first and holds back.
 fn chosen(case: Situation) -> (Int, Int) {
@@ -9,35 +10,28 @@ fn chosen(case: Situation) -> (Int, Int) {
   (plan.first.seeds, plan.held_back)
 }
 
-test default_enough {
-  1   => 1
-  4   => 4
-  5   => 4
-  99  => 80
-  100 => 80
-}
-
 test "scarce seed is held back for the gaps" {
-  expect chosen(situation(sprouted: 17, jar: 180, survival: 0.8)) == (100, 80)
+  expect chosen(of_twenty(sprouted: 17, jar: 180, holes: 100, survival: 0.8)) == (100, 80)
 }
 
 test "poor seed is sown thickly when there's plenty" {
-  expect chosen(situation(sprouted: 6, jar: 1000, survival: 0.7)) == (300, 600)
+  expect chosen(of_twenty(sprouted: 6, jar: 1000, holes: 100, survival: 0.7)) == (300, 600)
 }
 
 test "good seed isn't spent on odds that are no better" {
-  expect chosen(situation(sprouted: 20, jar: 1000, survival: 0.95)) == (100, 300)
-  expect chosen(situation(sprouted: 20, jar: 1000, survival: 0.95, enough: 10)) == (100, 0)
+  case = of_twenty(sprouted: 20, jar: 1000, holes: 100, survival: 0.95)
+  expect chosen(case) == (100, 300)
+  expect chosen(Situation { ..case, enough: 10 }) == (100, 0)
 }
 
 test "when enough is out of reach, the plan fills the most holes" {
-  case = situation(sprouted: 2, jar: 1000, survival: 0.2)
+  case = of_twenty(sprouted: 2, jar: 1000, holes: 100, survival: 0.2)
   expect compare(case).all(row => row.odds == :about(0))
   expect chosen(case) == (300, 600)
 }
 
 test "a later sowing that's poor or unsure moves seed to the first" {
-  usual = situation(sprouted: 17, jar: 250, survival: 0.7)
+  usual = of_twenty(sprouted: 17, jar: 250, holes: 100, survival: 0.7)
   expect chosen(usual) == (100, 150)
   expect chosen(Situation { ..usual, late_survival: 0.35 }) == (200, 50)
   expect chosen(Situation { ..usual, late_chance: 0.8 }) == (200, 50)
@@ -45,7 +39,7 @@ test "a later sowing that's poor or unsure moves seed to the first" {
 }
 
 test "the rows that fill gaps are left out just when a late figure is 0" {
-  usual = situation(sprouted: 17, jar: 350, survival: 0.7)
+  usual = of_twenty(sprouted: 17, jar: 350, holes: 100, survival: 0.7)
   plain = compare(usual).filter(row => row.plan.held_back == 0)
   expect plain.size == 3
   expect compare(Situation { ..usual, late_survival: 0.0 }) == plain
@@ -58,7 +52,7 @@ test "lower late figures never give a row better odds, or change one that holds 
   late: Late,
   share: Chance,
 ) {
-  usual = situation(sprouted, jar: each(130, 350), survival: 0.7)
+  usual = of_twenty(sprouted, jar: each(130, 350), holes: 100, survival: 0.7)
   case = Situation { ..usual, late_survival: late.survival, late_chance: late.chance }
   before = compare(case)
   for lower in [
@@ -84,12 +78,12 @@ fn limits(case: Situation) -> List<Int> {
 }
 
 test "limits that can't be told apart go to the smallest" {
-  expect limits(situation(sprouted: 10, jar: 103, survival: 0.4)) == [3]
-  expect limits(situation(sprouted: 10, jar: 110, survival: 0.4)) == [3]
+  expect limits(of_twenty(sprouted: 10, jar: 103, holes: 100, survival: 0.4)) == [3]
+  expect limits(of_twenty(sprouted: 10, jar: 110, holes: 100, survival: 0.4)) == [3]
 }
 
 test "a full tie goes to the plan that's listed first" {
-  case = situation(sprouted: 10, jar: 101, survival: 0.4)
+  case = of_twenty(sprouted: 10, jar: 101, holes: 100, survival: 0.4)
   rows = compare(case)
   expect Outlook { ..rows[1], plan: rows[2].plan } == rows[2]
   expect chosen(case) == (100, 1)
@@ -132,9 +126,10 @@ test "every figure for a single hole is its exact fraction, rounded" {
 }
 
 test "only too few seeds or no survival make enough impossible" {
-  expect compare(situation(sprouted: 20, jar: 79, survival: 1.0))[0].odds == :impossible
-  expect compare(situation(sprouted: 20, jar: 500, survival: 0.0))[0].odds == :impossible
-  expect compare(situation(sprouted: 0, jar: 80, survival: 0.01))[0].odds == :about(0)
+  expect compare(of_twenty(sprouted: 20, jar: 79, holes: 100, survival: 1.0))[0].odds == :impossible
+  expect compare(of_twenty(sprouted: 20, jar: 500, holes: 100, survival: 0.0))[0].odds
+    == :impossible
+  expect compare(of_twenty(sprouted: 0, jar: 80, holes: 100, survival: 0.01))[0].odds == :about(0)
 }
 
 type Sprouted = Int where 0 <= it <= 19
@@ -144,9 +139,9 @@ test "a better test or a fuller jar never worsens the best odds" (
   jar: u8,
   survival: Chance,
 ) {
-  before = best_odds(situation(sprouted, Int(jar) + 80, survival))
-  expect best_odds(situation(sprouted + 1, Int(jar) + 80, survival)) >= before
-  expect best_odds(situation(sprouted, Int(jar) + 81, survival)) >= before
+  before = best_odds(of_twenty(sprouted, Int(jar) + 80, holes: 100, survival))
+  expect best_odds(of_twenty(sprouted + 1, Int(jar) + 80, holes: 100, survival)) >= before
+  expect best_odds(of_twenty(sprouted, Int(jar) + 81, holes: 100, survival)) >= before
 }
 
 fn best_odds(case: Situation) -> Int {
@@ -215,7 +210,7 @@ fn chosen_break_even(case: Situation) -> Int {
 
 // Holding the 101st seed back ties with sowing it at first, in all three figures.
 test "the break-even counts a full tie with a later row as a win" {
-  case = situation(sprouted: 10, jar: 101, survival: 0.4)
+  case = of_twenty(sprouted: 10, jar: 101, holes: 100, survival: 0.4)
   lowest = chosen_break_even(case)
   rows = compare(case.at_late_percent(lowest))
   expect Outlook { ..rows[1], plan: rows[2].plan } == rows[2]

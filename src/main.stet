@@ -1,11 +1,11 @@
 import cli
 import io
-import ./advice { Situation }
 import ./binomial { Chance }
 import ./percent { Wording }
 import ./plans { Holes }
 import ./quality { SproutTest, Tested }
 import ./report
+import ./situation { Situation, default_enough }
 
 // Turns a sprouting test into odds for a field, and plans how to sow a jar of seed.
 data Options {
@@ -68,7 +68,7 @@ fn Options.situation(self) -> Situation {
     jar: @seeds,
     holes: @holes,
     survival: @survival.chance,
-    enough: @enough else advice.default_enough(@holes),
+    enough: @enough else default_enough(@holes),
     late_survival: @late_survival?.chance,
     late_chance: @late_chance?.chance,
   }

@@ -1,11 +1,12 @@
 // Words the advice, for an adviser to read out or hand over.
 import unicode
-import ./advice { Outlook, Situation }
+import ./advice { Outlook }
 import ./binomial { Chance }
 import ./instructions
 import ./percent { Percent, Wording }
 import ./plans { Plan }
 import ./quality { Quality, SproutTest }
+import ./situation { Situation }
 
 // The wording is for the three chances that are read aloud. The rest keep their percentages.
 pub fn report(situation: Situation, wording: Wording) -> Text {

@@ -2,6 +2,7 @@ import ./binomial
 import ./forecast
 import ./helpers { chances_of_filled, even_rates }
 import ./plans
+import ./situation { of_twenty }
 
 // The field is small, to keep this quick. Everything else may be any size that the options allow.
 test "any situation gets a report, which never promises enough holes" (
@@ -243,16 +244,6 @@ fn expect_a_plan_to_follow(situation: Situation) {
   for gaps in 1..=situation.holes {
     expect reading.sown_in_gaps(gaps) == min(reading.held_back, limit * gaps)
   }
-}
-
-fn of_twenty(
-  sprouted: Size,
-  jar: Size,
-  holes: plans.Holes,
-  survival: binomial.Chance,
-) -> Situation {
-  cloth = SproutTest { sprouted, tested: 20 }
-  Situation { cloth, jar, holes, survival, enough: advice.default_enough(holes) }
 }
 
 test "the steps and the closing odds are the marked row's, and use the whole jar" {
