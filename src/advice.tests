@@ -6,7 +6,7 @@ import ./situation { of_twenty }
 // Returns the seeds that the chosen plan sows first and holds back.
 fn chosen(case: Situation) -> (Int, Int) {
   rows = compare(case)
-  plan = rows[choose(rows)].plan
+  plan = rows[ranking.choose(rows)].plan
   (plan.first.seeds, plan.held_back)
 }
 
@@ -26,7 +26,7 @@ test "good seed isn't spent on odds that are no better" {
 
 test "when enough is out of reach, the plan fills the most holes" {
   case = of_twenty(sprouted: 2, jar: 1000, holes: 100, survival: 0.2)
-  expect compare(case).all(row => row.odds == :about(0))
+  expect compare(case).all(row => row.outlook.odds == :about(0))
   expect chosen(case) == (300, 600)
 }
 
@@ -65,7 +65,7 @@ test "lower late figures never give a row better odds, or change one that holds 
           and if row.plan.held_back == 0 {
             was == row
           } else {
-            was.plan.held_back > 0 and was.odds.rank() >= row.odds.rank()
+            was.plan.held_back > 0 and was.outlook.odds.rank() >= row.outlook.odds.rank()
           }
       })
     }
@@ -85,7 +85,7 @@ test "limits that can't be told apart go to the smallest" {
 test "a full tie goes to the plan that's listed first" {
   case = of_twenty(sprouted: 10, jar: 101, holes: 100, survival: 0.4)
   rows = compare(case)
-  expect Outlook { ..rows[1], plan: rows[2].plan } == rows[2]
+  expect rows[1].outlook == rows[2].outlook
   expect chosen(case) == (100, 1)
 }
 
@@ -93,7 +93,7 @@ test "a full tie goes to the plan that's listed first" {
 test "equal odds that are halfway between two tenths still tie" {
   cloth = SproutTest { sprouted: 4, tested: 6 }
   case = Situation { cloth, jar: 2, holes: 1, survival: 0.9, enough: 1 }
-  expect compare(case).map(row => row.odds.text()) == ["56.3%", "78.8%", "78.8%"]
+  expect compare(case).map(row => row.outlook.odds.text()) == ["56.3%", "78.8%", "78.8%"]
   expect chosen(case) == (1, 1)
 }
 
@@ -117,19 +117,21 @@ test "every figure for a single hole is its exact fraction, rounded" {
       rows =
         compare(Situation { cloth, jar: 2, holes: 1, survival: F64(percent) / 100.0, enough: 1 })
       for index, (filled, used) in [(one, whole), (either, 2 * whole - one), (either, 2 * whole)] {
-        expect rows[index].odds == :about(rounded_ratio(1000 * filled, whole))
-        expect rows[index].filled.tenths == rounded_ratio(10 * filled, whole)
-        expect rows[index].used.tenths == rounded_ratio(10 * used, whole)
+        expect rows[index].outlook.odds == :about(rounded_ratio(1000 * filled, whole))
+        expect rows[index].outlook.filled.tenths == rounded_ratio(10 * filled, whole)
+        expect rows[index].outlook.used.tenths == rounded_ratio(10 * used, whole)
       }
     }
   }
 }
 
 test "only too few seeds or no survival make enough impossible" {
-  expect compare(of_twenty(sprouted: 20, jar: 79, holes: 100, survival: 1.0))[0].odds == :impossible
-  expect compare(of_twenty(sprouted: 20, jar: 500, holes: 100, survival: 0.0))[0].odds
+  expect compare(of_twenty(sprouted: 20, jar: 79, holes: 100, survival: 1.0))[0].outlook.odds
     == :impossible
-  expect compare(of_twenty(sprouted: 0, jar: 80, holes: 100, survival: 0.01))[0].odds == :about(0)
+  expect compare(of_twenty(sprouted: 20, jar: 500, holes: 100, survival: 0.0))[0].outlook.odds
+    == :impossible
+  expect compare(of_twenty(sprouted: 0, jar: 80, holes: 100, survival: 0.01))[0].outlook.odds
+    == :about(0)
 }
 
 type Sprouted = Int where 0 <= it <= 19
@@ -145,14 +147,14 @@ test "a better test or a fuller jar never worsens the best odds" (
 }
 
 fn best_odds(case: Situation) -> Int {
-  compare(case).map(row => row.odds.rank()).max() else panic("the jar has seed")
+  compare(case).map(row => row.outlook.odds.rank()).max() else panic("the jar has seed")
 }
 
 // Tries every percent, in a table that has only the chosen plan and the rows that hold nothing
 // back.
 fn expect_a_true_break_even(case: Situation) {
   rows = compare(case)
-  best = choose(rows)
+  best = ranking.choose(rows)
   plan = rows[best].plan
   if plan.held_back == 0 { return }
 
@@ -160,8 +162,8 @@ fn expect_a_true_break_even(case: Situation) {
   rivals = rows.filter(row => row.plan.held_back == 0 or row.plan == plan)
   for percent in 0..=100 {
     changed = Situation { ..case, late_survival: F64(percent) / 100.0 }
-    tried = rivals.map(row => outlook(changed, row.plan))
-    expect (tried[choose(tried)].plan == plan) == (percent >= lowest)
+    tried = rivals.map(row => Row.of_plan(changed, row.plan))
+    expect (tried[ranking.choose(tried)].plan == plan) == (percent >= lowest)
   }
 }
 
@@ -205,7 +207,7 @@ test "any test and any late figures have a true break-even" (
 
 fn chosen_break_even(case: Situation) -> Int {
   rows = compare(case)
-  break_even(case, rows, choose(rows))
+  break_even(case, rows, ranking.choose(rows))
 }
 
 // Holding the 101st seed back ties with sowing it at first, in all three figures.
@@ -213,7 +215,7 @@ test "the break-even counts a full tie with a later row as a win" {
   case = of_twenty(sprouted: 10, jar: 101, holes: 100, survival: 0.4)
   lowest = chosen_break_even(case)
   rows = compare(case.at_late_percent(lowest))
-  expect Outlook { ..rows[1], plan: rows[2].plan } == rows[2]
+  expect rows[1].outlook == rows[2].outlook
   expect chosen(case.at_late_percent(lowest - 1)) != (100, 1)
 }
 

@@ -1,11 +1,13 @@
 // Words the advice, for an adviser to read out or hand over.
 import unicode
-import ./advice { Outlook }
+import ./advice
 import ./binomial { Chance }
 import ./instructions
+import ./outlook { Row }
 import ./percent { Percent, Wording }
 import ./plans { Plan }
 import ./quality { Quality, SproutTest }
+import ./ranking
 import ./situation { Situation }
 
 // The wording is for the three chances that are read aloud. The rest keep their percentages.
@@ -61,7 +63,7 @@ fn advice_for(situation: Situation, wording: Wording) -> Text {
   // the steps don't depend on the wording.
   claim if situation.jar > 0 and situation.survival > 0.0 {
     all = advice.compare(situation)
-    best = advice.choose(all)
+    best = ranking.choose(all)
     instructed = instructions.text(all[best].plan, situation.jar)
     closing = verdict(all[best], all, situation.enough, wording)
       + risks(situation, all, best, wording)
@@ -79,7 +81,7 @@ fn advice_for(situation: Situation, wording: Wording) -> Text {
   }
 
   rows = advice.compare(situation)
-  chosen = advice.choose(rows)
+  chosen = ranking.choose(rows)
   steps = instructions.text(rows[chosen].plan, situation.jar)
   ending = verdict(rows[chosen], rows, situation.enough, wording)
     + risks(situation, rows, chosen, wording)
@@ -87,18 +89,18 @@ fn advice_for(situation: Situation, wording: Wording) -> Text {
   [comparison(rows, chosen), steps, ending].join("\n\n")
 }
 
-fn verdict(row: Outlook, rows: [Outlook], enough: Int, wording: Wording) -> Text {
+fn verdict(row: Row, rows: [Row], enough: Int, wording: Wording) -> Text {
   claim result.starts_with(
-    "Odds of at least {enough.with_noun("filled hole")}: {row.odds.worded(wording)}."
+    "Odds of at least {enough.with_noun("filled hole")}: {row.outlook.odds.worded(wording)}."
   )
 
-  odds = "Odds of at least {enough.with_noun("filled hole")}: {row.odds.worded(wording)}."
-  if row.odds is :impossible { return "{odds} The jar has fewer seeds than that." }
-  if not row.has_poor_odds() { return odds }
+  odds = "Odds of at least {enough.with_noun("filled hole")}: {row.outlook.odds.worded(wording)}."
+  if row.outlook.odds is :impossible { return "{odds} The jar has fewer seeds than that." }
+  if not ranking.has_poor_odds(row.outlook) { return odds }
 
   // A plan that shows the same average may fill slightly more.
   unlikely = "{odds}\nNo plan here is likely to reach that"
-  if rows.count(other => other.filled == row.filled) > 1 {
+  if rows.count(other => other.outlook.filled == row.outlook.filled) > 1 {
     "{unlikely}, and none fills noticeably more holes than this one."
   } else {
     "{unlikely}, so this is the one that fills the most holes."
@@ -106,13 +108,13 @@ fn verdict(row: Outlook, rows: [Outlook], enough: Int, wording: Wording) -> Text
 }
 
 // Returns the lines that follow the verdict if the chosen plan holds seed back.
-fn risks(situation: Situation, rows: [Outlook], chosen: Size, wording: Wording) -> Text {
+fn risks(situation: Situation, rows: [Row], chosen: Size, wording: Wording) -> Text {
   require chosen < rows.size
   claim result.is_empty() == (rows[chosen].plan.held_back == 0)
   claim if rows[chosen].plan.held_back > 0 {
     row = advice.with_gaps_unsown(rows, rows[chosen].plan)
-    chance = row.odds.worded(wording)
-    holes = row.filled.text()
+    chance = row.outlook.odds.worded(wording)
+    holes = row.outlook.filled.text()
     lowest = advice.break_even(situation, rows, chosen)
     result.starts_with("\nIf the gaps go unsown, the odds are {chance}, with {holes} ")
       and result.ends_with(" at least {lowest}% of late sprouts survive.")
@@ -121,7 +123,7 @@ fn risks(situation: Situation, rows: [Outlook], chosen: Size, wording: Wording) 
   if rows[chosen].plan.held_back == 0 { return "" }
 
   unsown = advice.with_gaps_unsown(rows, rows[chosen].plan)
-  (odds, filled) = (unsown.odds.worded(wording), unsown.filled.text())
+  (odds, filled) = (unsown.outlook.odds.worded(wording), unsown.outlook.filled.text())
   percent = advice.break_even(situation, rows, chosen)
   """
 
@@ -131,15 +133,16 @@ fn risks(situation: Situation, rows: [Outlook], chosen: Size, wording: Wording) 
 }
 
 // Returns the report's last lines, one for each sowing that does better than the chosen plan.
-fn suggestions(situation: Situation, chosen: Outlook) -> Text {
+fn suggestions(situation: Situation, chosen: Row) -> Text {
   // Each is printed once, and nothing else is.
-  claim result == advice.better_sowings(situation, chosen).map(row => suggestion(row)).join("")
+  claim result
+    == advice.better_sowings(situation, chosen.outlook).map(row => suggestion(row)).join("")
 
-  advice.better_sowings(situation, chosen).map(row => suggestion(row)).join("")
+  advice.better_sowings(situation, chosen.outlook).map(row => suggestion(row)).join("")
 }
 
 // The odds are worded as in the table, since they're for the adviser to weigh against it.
-fn suggestion(row: Outlook) -> Text {
+fn suggestion(row: Row) -> Text {
   claim if row.plan.held_back == 0 {
     result.starts_with("\nSowing {row.plan.first.seeds.with_noun("seed")} now, ")
   } else if row.plan.first.seeds == 0 {
@@ -147,7 +150,7 @@ fn suggestion(row: Outlook) -> Text {
   }
 
   claim result.ends_with(
-    " odds of {row.odds.text()}, with {row.filled.text()} holes filled on average."
+    " odds of {row.outlook.odds.text()}, with {row.outlook.filled.text()} holes filled on average."
   )
 
   seeds = row.plan.seeds_needed().with_noun("seed")
@@ -157,11 +160,11 @@ fn suggestion(row: Outlook) -> Text {
     "Waiting to sow {seeds} later"
   }
 
-  figures = "odds of {row.odds.text()}, with {row.filled.text()} holes filled"
+  figures = "odds of {row.outlook.odds.text()}, with {row.outlook.filled.text()} holes filled"
   "\n{sowing}, spread evenly, would do better: {figures} on average."
 }
 
-fn comparison(rows: [Outlook], chosen: Size) -> Text {
+fn comparison(rows: [Row], chosen: Size) -> Text {
   // Below its two lines of headings, the table has every plan, and only the chosen one is marked.
   claim before unicode.format_table(lines, _) {
     lines.size == 2 + rows.size
@@ -177,22 +180,24 @@ fn comparison(rows: [Outlook], chosen: Size) -> Text {
   unicode.format_table(cells, [:left, :left, :right, :right, :right, :right, :right]).trim_end()
 }
 
-fn row_cells(row: Outlook, is_marked: Bool) -> List<Text> {
-  claim result.size == 7 and (result[0] == ">") == is_marked and result[4] == row.odds.text()
+fn row_cells(row: Row, is_marked: Bool) -> List<Text> {
+  claim result.size == 7
+    and (result[0] == ">") == is_marked
+    and result[4] == row.outlook.odds.text()
   claim result[2] == row.plan.first.seeds.with_commas()
   claim result[3] == row.plan.held_back.with_commas()
   claim result[1] == plan_name(row.plan)
-  claim result[5] == row.filled.text()
-  claim result[6] == row.used.text()
+  claim result[5] == row.outlook.filled.text()
+  claim result[6] == row.outlook.used.text()
 
   [
     if is_marked { ">" } else { "" },
     plan_name(row.plan),
     row.plan.first.seeds.with_commas(),
     row.plan.held_back.with_commas(),
-    row.odds.text(),
-    row.filled.text(),
-    row.used.text(),
+    row.outlook.odds.text(),
+    row.outlook.filled.text(),
+    row.outlook.used.text(),
   ]
 }
 

@@ -366,7 +366,7 @@ test "what's said of the holes that a plan fills is true before they're rounded"
         ).mean_filled
       })
 
-      ours = filled[advice.choose(rows)]
+      ours = filled[ranking.choose(rows)]
       printed = report(situation, :percentage)
       if printed.contains("fills the most holes") {
         expect filled.all(theirs => theirs <= ours)
