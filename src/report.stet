@@ -2,12 +2,14 @@
 import unicode
 import ./advice
 import ./binomial { Chance }
+import ./comparison
 import ./instructions
 import ./outlook { Row }
 import ./percent { Percent, Wording }
 import ./plans { Plan }
 import ./quality { Quality, SproutTest }
 import ./ranking
+import ./risk
 import ./situation { Situation }
 
 // The wording is for the three chances that are read aloud. The rest keep their percentages.
@@ -62,13 +64,13 @@ fn advice_for(situation: Situation, wording: Wording) -> Text {
   // The mark, the steps and the closing odds all belong to the plan that was chosen. The table and
   // the steps don't depend on the wording.
   claim if situation.jar > 0 and situation.survival > 0.0 {
-    all = advice.compare(situation)
+    all = comparison.compare(situation)
     best = ranking.choose(all)
     instructed = instructions.text(all[best].plan, situation.jar)
     closing = verdict(all[best], all, situation.enough, wording)
       + risks(situation, all, best, wording)
       + suggestions(situation, all[best])
-    result == comparison(all, best) + "\n\n" + instructed + "\n\n" + closing
+    result == table_text(all, best) + "\n\n" + instructed + "\n\n" + closing
   }
 
   if situation.jar == 0 { return "The jar is empty, so there's nothing to sow." }
@@ -80,13 +82,13 @@ fn advice_for(situation: Situation, wording: Wording) -> Text {
     return "No sprout would survive, so keep the seed in the jar."
   }
 
-  rows = advice.compare(situation)
+  rows = comparison.compare(situation)
   chosen = ranking.choose(rows)
   steps = instructions.text(rows[chosen].plan, situation.jar)
   ending = verdict(rows[chosen], rows, situation.enough, wording)
     + risks(situation, rows, chosen, wording)
     + suggestions(situation, rows[chosen])
-  [comparison(rows, chosen), steps, ending].join("\n\n")
+  [table_text(rows, chosen), steps, ending].join("\n\n")
 }
 
 fn verdict(row: Row, rows: [Row], enough: Int, wording: Wording) -> Text {
@@ -112,19 +114,19 @@ fn risks(situation: Situation, rows: [Row], chosen: Size, wording: Wording) -> T
   require chosen < rows.size
   claim result.is_empty() == (rows[chosen].plan.held_back == 0)
   claim if rows[chosen].plan.held_back > 0 {
-    row = advice.with_gaps_unsown(rows, rows[chosen].plan)
+    row = risk.with_gaps_unsown(rows, rows[chosen].plan)
     chance = row.outlook.odds.worded(wording)
     holes = row.outlook.filled.text()
-    lowest = advice.break_even(situation, rows, chosen)
+    lowest = risk.break_even(situation, rows, chosen)
     result.starts_with("\nIf the gaps go unsown, the odds are {chance}, with {holes} ")
       and result.ends_with(" at least {lowest}% of late sprouts survive.")
   }
 
   if rows[chosen].plan.held_back == 0 { return "" }
 
-  unsown = advice.with_gaps_unsown(rows, rows[chosen].plan)
+  unsown = risk.with_gaps_unsown(rows, rows[chosen].plan)
   (odds, filled) = (unsown.outlook.odds.worded(wording), unsown.outlook.filled.text())
-  percent = advice.break_even(situation, rows, chosen)
+  percent = risk.break_even(situation, rows, chosen)
   """
 
     If the gaps go unsown, the odds are {odds}, with {filled} holes filled on average.
@@ -164,7 +166,7 @@ fn suggestion(row: Row) -> Text {
   "\n{sowing}, spread evenly, would do better: {figures} on average."
 }
 
-fn comparison(rows: [Row], chosen: Size) -> Text {
+fn table_text(rows: [Row], chosen: Size) -> Text {
   // Below its two lines of headings, the table has every plan, and only the chosen one is marked.
   claim before unicode.format_table(lines, _) {
     lines.size == 2 + rows.size

@@ -355,7 +355,7 @@ test "what's said of the holes that a plan fills is true before they're rounded"
     for jar in 1..=6 * holes {
       situation = of_twenty(sprouted, jar, holes, survival)
       quality = Quality.after(situation.cloth)
-      rows = advice.compare(situation)
+      rows = comparison.compare(situation)
       filled = rows.map(row => {
         forecast.forecast(
           row.plan,

@@ -4,46 +4,46 @@ import ./quality { SproutTest }
 import ./situation { of_twenty }
 
 // Returns the seeds that the chosen plan sows first and holds back.
-fn chosen(case: Situation) -> (Int, Int) {
+pub fn chosen_split(case: Situation) -> (Int, Int) {
   rows = compare(case)
   plan = rows[ranking.choose(rows)].plan
   (plan.first.seeds, plan.held_back)
 }
 
 test "scarce seed is held back for the gaps" {
-  expect chosen(of_twenty(sprouted: 17, jar: 180, holes: 100, survival: 0.8)) == (100, 80)
+  expect chosen_split(of_twenty(sprouted: 17, jar: 180, holes: 100, survival: 0.8)) == (100, 80)
 }
 
 test "poor seed is sown thickly when there's plenty" {
-  expect chosen(of_twenty(sprouted: 6, jar: 1000, holes: 100, survival: 0.7)) == (300, 600)
+  expect chosen_split(of_twenty(sprouted: 6, jar: 1000, holes: 100, survival: 0.7)) == (300, 600)
 }
 
 test "good seed isn't spent on odds that are no better" {
   case = of_twenty(sprouted: 20, jar: 1000, holes: 100, survival: 0.95)
-  expect chosen(case) == (100, 300)
-  expect chosen(Situation { ..case, enough: 10 }) == (100, 0)
+  expect chosen_split(case) == (100, 300)
+  expect chosen_split(Situation { ..case, enough: 10 }) == (100, 0)
 }
 
-test "when enough is out of reach, the plan fills the most holes" {
+test "when all the odds are poor, the plan fills the most holes" {
   case = of_twenty(sprouted: 2, jar: 1000, holes: 100, survival: 0.2)
   expect compare(case).all(row => row.outlook.odds == :about(0))
-  expect chosen(case) == (300, 600)
+  expect chosen_split(case) == (300, 600)
 }
 
 test "a later sowing that's poor or unsure moves seed to the first" {
   usual = of_twenty(sprouted: 17, jar: 250, holes: 100, survival: 0.7)
-  expect chosen(usual) == (100, 150)
-  expect chosen(Situation { ..usual, late_survival: 0.35 }) == (200, 50)
-  expect chosen(Situation { ..usual, late_chance: 0.8 }) == (200, 50)
-  expect chosen(Situation { ..usual, late_survival: 0.2 }) == (250, 0)
+  expect chosen_split(usual) == (100, 150)
+  expect chosen_split(Situation { ..usual, late_survival: 0.35 }) == (200, 50)
+  expect chosen_split(Situation { ..usual, late_chance: 0.8 }) == (200, 50)
+  expect chosen_split(Situation { ..usual, late_survival: 0.2 }) == (250, 0)
 }
 
 test "the rows that fill gaps are left out just when a late figure is 0" {
   usual = of_twenty(sprouted: 17, jar: 350, holes: 100, survival: 0.7)
-  plain = compare(usual).filter(row => row.plan.held_back == 0)
-  expect plain.size == 3
-  expect compare(Situation { ..usual, late_survival: 0.0 }) == plain
-  expect compare(Situation { ..usual, late_chance: 0.0 }) == plain
+  holding_nothing = compare(usual).filter(row => row.plan.held_back == 0)
+  expect holding_nothing.size == 3
+  expect compare(Situation { ..usual, late_survival: 0.0 }) == holding_nothing
+  expect compare(Situation { ..usual, late_chance: 0.0 }) == holding_nothing
   expect compare(Situation { ..usual, late_survival: 1e-300, late_chance: 1e-300 }).size == 6
 }
 
@@ -86,7 +86,7 @@ test "a full tie goes to the plan that's listed first" {
   case = of_twenty(sprouted: 10, jar: 101, holes: 100, survival: 0.4)
   rows = compare(case)
   expect rows[1].outlook == rows[2].outlook
-  expect chosen(case) == (100, 1)
+  expect chosen_split(case) == (100, 1)
 }
 
 // Two seeds fill one hole with a chance of exactly 78.75%, whether they go in together or in turn.
@@ -94,7 +94,7 @@ test "equal odds that are halfway between two tenths still tie" {
   cloth = SproutTest { sprouted: 4, tested: 6 }
   case = Situation { cloth, jar: 2, holes: 1, survival: 0.9, enough: 1 }
   expect compare(case).map(row => row.outlook.odds.text()) == ["56.3%", "78.8%", "78.8%"]
-  expect chosen(case) == (1, 1)
+  expect chosen_split(case) == (1, 1)
 }
 
 // Returns the nearest whole number, with a half rounded up.
@@ -148,81 +148,4 @@ test "a better test or a fuller jar never worsens the best odds" (
 
 fn best_odds(case: Situation) -> Int {
   compare(case).map(row => row.outlook.odds.rank()).max() else panic("the jar has seed")
-}
-
-// Tries every percent, in a table that has only the chosen plan and the rows that hold nothing
-// back.
-fn expect_a_true_break_even(case: Situation) {
-  rows = compare(case)
-  best = ranking.choose(rows)
-  plan = rows[best].plan
-  if plan.held_back == 0 { return }
-
-  lowest = break_even(case, rows, best)
-  rivals = rows.filter(row => row.plan.held_back == 0 or row.plan == plan)
-  for percent in 0..=100 {
-    changed = Situation { ..case, late_survival: F64(percent) / 100.0 }
-    tried = rivals.map(row => Row.of_plan(changed, row.plan))
-    expect (tried[ranking.choose(tried)].plan == plan) == (percent >= lowest)
-  }
-}
-
-test "the plan wins from its break-even up, and never below it" {
-  (holes, enough) = each((1, 1), (3, 3), (6, 4))
-  (sprouted, survival, late_chance) = each((1, 0.1, 1.0), (12, 0.5, 0.9), (20, 1.0, 1.0))
-  cloth = SproutTest { sprouted, tested: 20 }
-  for jar in holes + 1..=7 * holes by holes / 2 + 1 {
-    expect_a_true_break_even(Situation { cloth, jar, holes, survival, enough, late_chance })
-  }
-}
-
-test "the break-even is true where the plan's odds cross 5.0%" {
-  cloth = SproutTest { sprouted: 13, tested: 20 }
-  late_chance = each(0.41, 0.6, 1.0)
-  case = Situation { cloth, jar: 60, holes: 20, survival: 0.35, enough: 16, late_chance }
-  expect chosen(case).1 > 0
-  expect_a_true_break_even(case)
-}
-
-type SmallJar = Int where 9 <= it <= 80
-
-test "any test and any late figures have a true break-even" (
-  cloth: SproutTest,
-  jar: SmallJar,
-  survival: Chance,
-  late_survival: Chance?,
-  late_chance: Chance?,
-) {
-  if survival == 0.0 { return }
-  expect_a_true_break_even(Situation {
-    cloth,
-    jar,
-    holes: 8,
-    survival,
-    enough: 6,
-    late_survival,
-    late_chance,
-  })
-}
-
-fn chosen_break_even(case: Situation) -> Int {
-  rows = compare(case)
-  break_even(case, rows, ranking.choose(rows))
-}
-
-// Holding the 101st seed back ties with sowing it at first, in all three figures.
-test "the break-even counts a full tie with a later row as a win" {
-  case = of_twenty(sprouted: 10, jar: 101, holes: 100, survival: 0.4)
-  lowest = chosen_break_even(case)
-  rows = compare(case.at_late_percent(lowest))
-  expect rows[1].outlook == rows[2].outlook
-  expect chosen(case.at_late_percent(lowest - 1)) != (100, 1)
-}
-
-// A second seed for one hole is worth as much later as at first only if it's as likely to survive.
-test "the break-even can be 100%, or just above the late survival" {
-  cloth = SproutTest { sprouted: 1, tested: 2 }
-  case = Situation { cloth, jar: 2, holes: 1, survival: 1.0, enough: 1 }
-  expect chosen_break_even(case) == 100
-  expect chosen_break_even(Situation { ..case, survival: 0.505 }) == 51
 }
