@@ -24,7 +24,7 @@ pub fn compare(situation: Situation) -> List<Row> {
     every row in result { row.plan.held_back == 0 }
   }
 
-  claim every plan in plans.candidates(situation.jar, situation.holes) {
+  claim every plan in plans.for_the_table(situation.jar, situation.holes) {
     if plan.held_back == 0 or situation.late().can_help() {
       result.has(with_best_limit(situation, plan))
     }
@@ -40,7 +40,7 @@ pub fn compare(situation: Situation) -> List<Row> {
 }
 
 fn plans_to_compare(situation: Situation) -> List<Plan> {
-  worth_trying(situation, plans.candidates(situation.jar, situation.holes))
+  worth_trying(situation, plans.for_the_table(situation.jar, situation.holes))
 }
 
 // Leaves out the plans that hold seed back if no gap can be filled.

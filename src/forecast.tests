@@ -63,7 +63,7 @@ fn model(take now: Season, survival: F64, late: Late, enough: Int) -> [F64; 3] {
 }
 
 fn plans_with_every_limit(jar: Size, holes: Holes) -> List<Plan> {
-  plans.candidates(jar, holes).flat_map(plan => plan.with_each_limit(jar))
+  plans.for_the_table(jar, holes).flat_map(plan => plan.with_each_limit(jar))
 }
 
 fn expect_the_model(
@@ -110,7 +110,7 @@ test "any test and any survival match following each seed" (
 
 // These came from expanding each plan's polynomial in exact fractions, outside this program.
 test "a field of 100 holes matches exact fractions" {
-  forecasts = plans.candidates(250, 100)
+  forecasts = plans.for_the_table(250, 100)
     .map(plan => forecast(plan, quality_after(17, 20), 0.7, certain(0.7), 80))
   chances = [
     0.00017357823805, 0.99538159412418, 0.66281691015621, 0.9938796829405, 0.89898655763436,
@@ -126,7 +126,7 @@ test "a field of 100 holes matches exact fractions" {
 test "three seedlings in one hole don't make up for an empty one" {
   // One hole gets three seeds, and so does the other. Seed this good nearly always gives six
   // seedlings.
-  three_each = plans.candidates(6, 2)[4]
+  three_each = plans.for_the_table(6, 2)[4]
   actual = forecast(three_each, quality_after(1000, 1000), 1.0, certain(1.0), 3)
   all_three_fail = (1.0 / 1002.0) * (2.0 / 1003.0) * (3.0 / 1004.0)
   expect is_close(actual.mean_filled, 2.0 * (1.0 - all_three_fail))
@@ -136,7 +136,7 @@ test "three seedlings in one hole don't make up for an empty one" {
 // If each hole had its own quality, the chance would be (21 / 22)^holes, which soon vanishes.
 test "after a perfect test, all the holes share the doubt" {
   holes = each(1, 21, 100, 5000)
-  one_each = plans.candidates(holes, holes)[0]
+  one_each = plans.for_the_table(holes, holes)[0]
   actual = forecast(one_each, quality_after(20, 20), 1.0, certain(1.0), holes)
   expect is_close(actual.chance_of_enough, 21.0 / F64(21 + holes))
 }
@@ -148,7 +148,7 @@ test "filling the gaps of a large field matches a closed formula" {
   var all_filled = 1.0
   for hole in 1..=holes { all_filled *= F64(2 * hole) / F64(2 * hole + 1) }
 
-  one_then_three = plans.candidates(4 * holes, holes)[1]
+  one_then_three = plans.for_the_table(4 * holes, holes)[1]
   actual = forecast(one_then_three, quality_after(0, 1), 1.0, certain(1.0), holes)
   expect is_close(actual.chance_of_enough, all_filled)
   expect is_close(actual.mean_filled, F64(holes) * 2.0 / 3.0)
@@ -159,7 +159,7 @@ test "filling the gaps of a large field matches a closed formula" {
 // 2/11.
 test "three seeds and then six in a large field match a closed formula" {
   holes = each(1, 30, 2000)
-  three_then_six = plans.candidates(9 * holes, holes)[5].with_each_limit(9 * holes)[3]
+  three_then_six = plans.for_the_table(9 * holes, holes)[5].with_each_limit(9 * holes)[3]
   actual = forecast(three_then_six, quality_after(0, 1), 1.0, certain(1.0), holes)
   var all_filled = 1.0
   for hole in 1..=holes { all_filled *= F64(9 * hole) / F64(9 * hole + 2) }

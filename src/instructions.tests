@@ -1,6 +1,6 @@
 // Returns the steps for the last plan that a jar allows in ten holes.
 fn heaviest(jar: Size) -> Text {
-  plan = plans.candidates(jar, 10).last() else panic("the jar isn't empty")
+  plan = plans.for_the_table(jar, 10).last() else panic("the jar isn't empty")
   text(plan, jar)
 }
 
@@ -24,7 +24,7 @@ test "a small reserve has a line for each depth of sowing" {
 }
 
 test "the list of gaps starts from the limit" {
-  up_to_six = plans.candidates(430, 100)[5].with_each_limit(430)[3]
+  up_to_six = plans.for_the_table(430, 100)[5].with_each_limit(430)[3]
   expect text(up_to_six, 430).ends_with("""
     and sow those:
         1 to 21 gaps    6 seeds in each

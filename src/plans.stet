@@ -1,21 +1,32 @@
 // The ways to divide a jar of seed between the first sowing and the gaps. Everything here is
 // counted in whole seeds, and nothing depends on chance.
 
-pub const max_per_hole = 3  // This is for the first sowing of a plan in the table.
-pub const max_per_hole_if_thick = 6
-pub const max_per_gap = 6
 pub const max_holes = 1_000_000
+
+// The most seeds that a hole gets in a plan's first sowing, and in each of the suggested sowings.
+const max_per_hole_at_first = 3
+const max_per_hole_if_thick = 6
+const max_per_hole_if_waiting = 3
+
+// A plan's limit for a gap is the usual one, unless a higher one does better.
+pub const usual_gap_limit = 3
+const max_gap_limit = 6
+
+const max_per_hole_in_any_sowing = max(
+  max(max_per_hole_at_first, max_gap_limit),
+  max(max_per_hole_if_thick, max_per_hole_if_waiting),
+)
 
 pub type Holes = Int where 1 <= it <= max_holes
 
 // The most seeds that a plan puts in one gap.
-pub type GapLimit = Int where max_per_hole <= it <= max_per_gap
+pub type GapLimit = Int where usual_gap_limit <= it <= max_gap_limit
 
 // Some holes that each get the same number of seeds.
 pub data Group { holes: Size, seeds_each: Size }
 
 // Seeds that are spread over holes as evenly as they can be.
-pub data Sowing { holes: Size, seeds: Size } where seeds <= max_per_gap * holes
+pub data Sowing { holes: Size, seeds: Size } where seeds <= max_per_hole_in_any_sowing * holes
 
 // Returns the holes that get fewer seeds, and then those that get one more, which may be none.
 pub fn Sowing.groups(self) -> (Group, Group) {
@@ -38,7 +49,7 @@ pub fn Sowing.groups(self) -> (Group, Group) {
 pub type Plan {
   pub readonly first: Sowing,
   pub readonly held_back: Size,
-  pub readonly gap_limit: GapLimit = max_per_hole,
+  pub readonly gap_limit: GapLimit = usual_gap_limit,
 }
   claim 1 <= @first.holes <= max_holes
   claim @held_back == 0 or @first.seeds <= 3 * @first.holes
@@ -61,7 +72,7 @@ pub fn Plan.refill(self, gaps: Size) -> Sowing {
 // remains adds one more seed to as many gaps as it can.
 pub data Band { fewest_gaps: Int, most_gaps: Int, seeds_each: SeedsEach, offers_more: Bool }
 
-pub type SeedsEach = Int where 0 <= it <= max_per_gap
+pub type SeedsEach = Int where 0 <= it <= max_gap_limit
 
 // Restates `refill` as a short list to follow in the field.
 pub fn Plan.bands(self) -> List<Band> {
@@ -108,9 +119,9 @@ pub fn Plan.bands(self) -> List<Band> {
   bands
 }
 
-// Lists the plans to compare, from the lightest first sowing to the heaviest, each with the
-// smallest limit for a gap. It's empty if the jar is.
-pub fn candidates(jar: Size, holes: Holes) -> List<Plan> {
+// Lists the table's plans, from the lightest first sowing to the heaviest, each with the usual
+// limit for a gap. It's empty if the jar is.
+pub fn for_the_table(jar: Size, holes: Holes) -> List<Plan> {
   claim every plan in result { plan.first.holes == holes and plan.gap_limit == 3 }
   claim every plan in result { plan.first.seeds <= 3 * holes }
   claim every plan in result { plan.first.seeds + plan.held_back <= jar }
@@ -136,16 +147,18 @@ pub fn candidates(jar: Size, holes: Holes) -> List<Plan> {
   // The order settles ties, and no plan is listed twice.
   claim every index in 1..result.size { is_lighter(result[index - 1], result[index]) }
 
+  if jar == 0 { return [] }
+
   var plans = List<Plan>()
-  for per_hole in 1..=max_per_hole {
+  for per_hole in 1..=max_per_hole_at_first {
     first = Sowing { holes, seeds: min(per_hole * holes, jar) }
     plans.push(Plan { first, held_back: 0 })
     if first.seeds == jar { break }
 
-    plans.push(Plan { first, held_back: min(jar - first.seeds, max_per_hole * holes) })
+    plans.push(Plan { first, held_back: min(jar - first.seeds, usual_gap_limit * holes) })
   }
 
-  if jar == 0 { [] } else { plans }
+  plans
 }
 
 spec fn offers(plans: [Plan], sown: Int, held_back: Int) -> Bool {
@@ -158,7 +171,7 @@ spec fn is_lighter(plan: Plan, other: Plan) -> Bool {
 }
 
 // Lists the sowings that get no row in the table, but are mentioned if they do better.
-pub fn alternatives(jar: Size, holes: Holes) -> List<Plan> {
+pub fn to_suggest(jar: Size, holes: Holes) -> List<Plan> {
   claim every plan in result { plan.first.holes == holes and plan.gap_limit == 3 }
   claim every plan in result { plan.first.seeds + plan.held_back <= jar }
   claim result.size == if jar > 3 * holes { 2 } else { 1 }
@@ -168,8 +181,12 @@ pub fn alternatives(jar: Size, holes: Holes) -> List<Plan> {
   thick = Sowing { holes, seeds: min(jar, max_per_hole_if_thick * holes) }
 
   // If nothing is sown at first, every hole is a gap.
-  waiting = Plan { first: Sowing { holes, seeds: 0 }, held_back: min(jar, max_per_hole * holes) }
-  if jar > max_per_hole * holes {
+  waiting = Plan {
+    first: Sowing { holes, seeds: 0 },
+    held_back: min(jar, max_per_hole_if_waiting * holes),
+  }
+
+  if jar > max_per_hole_at_first * holes {
     [Plan { first: thick, held_back: 0 }, waiting]
   } else {
     [waiting]
@@ -195,7 +212,7 @@ pub fn Plan.with_each_limit(self, jar: Size) -> List<Plan> {
   if @held_back == 0 { return [self] }
 
   var plans = List<Plan>()
-  for gap_limit in max_per_hole..=max_per_gap {
+  for gap_limit in usual_gap_limit..=max_gap_limit {
     held_back = min(jar - @first.seeds, gap_limit * @first.holes)
     plans.push(Plan { first: @first, held_back, gap_limit })
   }
@@ -205,8 +222,8 @@ pub fn Plan.with_each_limit(self, jar: Size) -> List<Plan> {
 
 // Whatever comes up, the seeds that go into the ground were all in the jar.
 pub proof fn never_overdraws_the_jar(jar: Size, holes: Holes, gaps: Size) {
-  claim every candidate in candidates(jar, holes) {
-    every plan in candidate.with_each_limit(jar) {
+  claim every listed in for_the_table(jar, holes) {
+    every plan in listed.with_each_limit(jar) {
       seeds_in(plan.first.groups()) + seeds_in(plan.refill(gaps).groups()) <= jar
     }
   }

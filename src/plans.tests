@@ -1,6 +1,6 @@
 // Returns the seeds that each plan sows first and holds back.
 fn splits(jar: Size, holes: Holes) -> List<(Int, Int)> {
-  candidates(jar, holes).map(plan => (Int(plan.first.seeds), Int(plan.held_back)))
+  for_the_table(jar, holes).map(plan => (Int(plan.first.seeds), Int(plan.held_back)))
 }
 
 test "a full jar allows one, two or three per hole, with or without a later sowing" {
@@ -27,7 +27,7 @@ test "a sowing is spread evenly" {
 }
 
 test "the gaps share what was held back, up to three each" {
-  plan = candidates(25, 10)[1]
+  plan = for_the_table(25, 10)[1]
   expect plan.refill(0) == Sowing { holes: 0, seeds: 0 }
   expect plan.refill(4) == Sowing { holes: 4, seeds: 12 }
   expect plan.refill(10) == Sowing { holes: 10, seeds: 15 }
@@ -35,7 +35,7 @@ test "the gaps share what was held back, up to three each" {
 
 // Returns each limit for one of the plans in ten holes, and the seed that it holds back.
 fn reserves(jar: Size, position: Size) -> List<(Int, Int)> {
-  candidates(jar, 10)[position]
+  for_the_table(jar, 10)[position]
     .with_each_limit(jar)
     .map(plan => (Int(plan.gap_limit), Int(plan.held_back)))
 }
@@ -52,7 +52,7 @@ test "a plan that fills no gaps has no other limits" {
 }
 
 test "with a higher limit, the same seed goes deeper into a few gaps" {
-  up_to_five = candidates(25, 10)[1].with_each_limit(25)[2]
+  up_to_five = for_the_table(25, 10)[1].with_each_limit(25)[2]
   expect up_to_five.refill(2) == Sowing { holes: 2, seeds: 10 }
   expect up_to_five.refill(4) == Sowing { holes: 4, seeds: 15 }
 }
@@ -60,7 +60,7 @@ test "with a higher limit, the same seed goes deeper into a few gaps" {
 test "exactly one band has each number of gaps, and it agrees with the later sowing" {
   holes = each(1..9)
   jar = each(1..75)
-  for plan in candidates(jar, holes).flat_map(plan => plan.with_each_limit(jar)) {
+  for plan in for_the_table(jar, holes).flat_map(plan => plan.with_each_limit(jar)) {
     for gaps in 1..=holes {
       matching = plan.bands().filter(band => band.fewest_gaps <= gaps <= band.most_gaps)
       expect matching.map(band => band.seeds_each) == [plan.refill(gaps).groups().0.seeds_each]

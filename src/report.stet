@@ -217,6 +217,6 @@ fn plan_name(plan: Plan) -> Text {
   }
 
   if plan.held_back == 0 { return "{lighter.seeds_each}" }
-  if plan.gap_limit == plans.max_per_hole { return "{lighter.seeds_each}, then fill gaps" }
+  if plan.gap_limit == plans.usual_gap_limit { return "{lighter.seeds_each}, then fill gaps" }
   "{lighter.seeds_each}, then up to {plan.gap_limit} per gap"
 }

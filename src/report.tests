@@ -45,7 +45,7 @@ test "the range for the jar's rate has two different ends" (cloth: SproutTest) {
 }
 
 fn plan_names(jar: Size) -> Text {
-  plans.candidates(jar, 10).map(plan => plan_name(plan)).join("; ")
+  plans.for_the_table(jar, 10).map(plan => plan_name(plan)).join("; ")
 }
 
 test plan_names {
@@ -56,7 +56,7 @@ test plan_names {
 }
 
 test "a plan's name gives its limit for a gap, unless that's three" {
-  expect plans.candidates(31, 10)[3].with_each_limit(31).map(plan => plan_name(plan)) == [
+  expect plans.for_the_table(31, 10)[3].with_each_limit(31).map(plan => plan_name(plan)) == [
     "2, then fill gaps",
     "2, then up to 4 per gap",
     "2, then up to 5 per gap",
@@ -162,7 +162,7 @@ fn Reading.sown_in_gaps(self, gaps: Int) -> Int {
 test "a line offers a further seed just when some number of its gaps would get one" {
   holes = each(1..13)
   for jar in 1..=9 * holes + 1 {
-    for plan in plans.candidates(jar, holes).flat_map(plan => plan.with_each_limit(jar)) {
+    for plan in plans.for_the_table(jar, holes).flat_map(plan => plan.with_each_limit(jar)) {
       for line in read_steps(instructions.text(plan, jar)).gap_lines {
         (fewest, most) = read_gap_range(line[0])
         (outright, if_it_lasts) = read_gap_step(line[1])
@@ -324,7 +324,7 @@ test "each row has the figures of the limit in its name, and no other limit read
       situation = of_twenty(sprouted, jar, holes, survival)
       table = report(situation, :percentage).split_text("\n\n").list()[2]
       rows = table.lines()[2..].map(line => cells_in(line.trim_prefix(">")))
-      candidates = plans.candidates(jar, holes)
+      candidates = plans.for_the_table(jar, holes)
       expect rows.size == candidates.size
       for index, plan in candidates {
         if plan.held_back > 0 { expect_the_best_limit(rows[index], plan, situation) }
