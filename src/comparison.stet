@@ -39,12 +39,9 @@ pub fn compare(situation: Situation) -> List<Row> {
   plans_to_compare(situation).map(plan => with_best_limit(situation, plan))
 }
 
-fn plans_to_compare(situation: Situation) -> List<Plan> {
-  worth_trying(situation, plans.for_the_table(situation.jar, situation.holes))
-}
-
 // Leaves out the plans that hold seed back if no gap can be filled.
-pub fn worth_trying(situation: Situation, take listed: List<Plan>) -> List<Plan> {
+fn plans_to_compare(situation: Situation) -> List<Plan> {
+  listed = plans.for_the_table(situation.jar, situation.holes)
   if situation.late().can_help() { return listed }
   listed.filter(plan => plan.held_back == 0)
 }

@@ -1,12 +1,12 @@
-// What to expect from one plan.
+// What to expect from a plan, or from a single sowing.
 //
 // Once the jar's sprouting rate is fixed, the holes are independent. So each result is worked out
 // for the whole season at one rate, and only then averaged over the rates. Averaging the rate first
 // would give every hole a jar of its own, and hide the risk that the whole jar is poor.
 import parallel
 import ./binomial { Chance, Tries }
-import ./plans { Group, Plan, Sowing }
-import ./quadrature
+import ./plans { Group, Plan, SingleSowing, Sowing }
+import ./quadrature { Node }
 import ./quality { Quality }
 
 pub data Forecast { chance_of_enough: F64, mean_filled: F64, mean_seeds_used: F64 }
@@ -44,6 +44,33 @@ pub fn forecast(
     identical(seasons[index], season(plan, node.rate, survival, late, enough))
   }
 
+  weighted_average(nodes, seasons)
+}
+
+pub fn forecast_single(
+  sowing: SingleSowing,
+  quality: Quality,
+  survival: Chance,
+  late: Late,
+  enough: Size,
+) -> Forecast {
+  // As for a plan, the average allows for every seed, and the work is limited.
+  claim before quadrature.nodes(belief, seeds) {
+    belief == quality and sowing.seeds <= seeds <= 9_000_000
+  }
+
+  nodes = quadrature.nodes(quality, sowing.seeds)
+  seasons = parallel.map(nodes, node => single_season(sowing, node.rate, survival, late, enough))
+
+  // What's claimed of a single season below holds for this sowing, at every rate in the average.
+  prove every index, node in nodes {
+    identical(seasons[index], single_season(sowing, node.rate, survival, late, enough))
+  }
+
+  weighted_average(nodes, seasons)
+}
+
+fn weighted_average(nodes: [Node], seasons: [Forecast]) -> Forecast {
   var average = Forecast.zero()
   for index, node in nodes { average.add(node.weight, seasons[index]) }
   average
@@ -127,6 +154,41 @@ pub proof fn holding_nothing_ignores_the_late_figures(
     season(plan, rate, survival, late, enough),
     season(plan, rate, survival, other, enough),
   )
+}
+
+fn single_season(
+  sowing: SingleSowing,
+  rate: Chance,
+  survival: Chance,
+  late: Late,
+  enough: Size,
+) -> Forecast {
+  // Each hole counts toward `enough` just once.
+  claim before binomial.chance_of_at_least(needed, light, heavy) {
+    needed == enough and light.count + heavy.count == sowing.holes
+  }
+
+  // The odds count on just this sowing's seed, at the survival for its time.
+  claim before last_sowing(sown, growth, _) {
+    sown == Sowing { holes: sowing.holes, seeds: sowing.seeds }
+      and if sowing.timing is :now {
+        growth == rate * survival
+      } else {
+        growth == rate * late.survival
+      }
+  }
+
+  // The late figures don't change a sowing that's made now.
+  claim if sowing.timing is :now {
+    identical(result, last_sowing(sowing.spread(), rate * survival, enough))
+  }
+
+  if sowing.timing is :now { return last_sowing(sowing.spread(), rate * survival, enough) }
+
+  // If the later sowing can't be made, no hole is filled and no seed is used.
+  var total = Forecast.zero()
+  total.add(late.chance, last_sowing(sowing.spread(), rate * late.survival, enough))
+  total
 }
 
 fn last_sowing(sowing: Sowing, growth: Chance, still_needed: Int) -> Forecast {

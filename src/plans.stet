@@ -52,7 +52,7 @@ pub type Plan {
   pub readonly gap_limit: GapLimit = usual_gap_limit,
 }
   claim 1 <= @first.holes <= max_holes
-  claim @held_back == 0 or @first.seeds <= 3 * @first.holes
+  claim @first.seeds <= 3 * @first.holes
   claim @held_back <= @gap_limit * @first.holes
   // Seed is held back only after every hole has had the same number.
   claim @held_back == 0 or @first.seeds % @first.holes == 0
@@ -170,29 +170,6 @@ spec fn is_lighter(plan: Plan, other: Plan) -> Bool {
     or (plan.first.seeds == other.first.seeds and plan.held_back < other.held_back)
 }
 
-// Lists the sowings that get no row in the table, but are mentioned if they do better.
-pub fn to_suggest(jar: Size, holes: Holes) -> List<Plan> {
-  claim every plan in result { plan.first.holes == holes and plan.gap_limit == 3 }
-  claim every plan in result { plan.first.seeds + plan.held_back <= jar }
-  claim result.size == if jar > 3 * holes { 2 } else { 1 }
-  claim if jar > 3 * holes { offers(result[..1], sown: min(jar, 6 * holes), held_back: 0) }
-  claim offers(result[result.size - 1..], sown: 0, held_back: min(jar, 3 * holes))
-
-  thick = Sowing { holes, seeds: min(jar, max_per_hole_if_thick * holes) }
-
-  // If nothing is sown at first, every hole is a gap.
-  waiting = Plan {
-    first: Sowing { holes, seeds: 0 },
-    held_back: min(jar, max_per_hole_if_waiting * holes),
-  }
-
-  if jar > max_per_hole_at_first * holes {
-    [Plan { first: thick, held_back: 0 }, waiting]
-  } else {
-    [waiting]
-  }
-}
-
 // Lists this plan with each limit for a gap, from the smallest. A plan that fills no gaps has only
 // itself.
 pub fn Plan.with_each_limit(self, jar: Size) -> List<Plan> {
@@ -231,4 +208,27 @@ pub proof fn never_overdraws_the_jar(jar: Size, holes: Holes, gaps: Size) {
 
 spec fn seeds_in(groups: (Group, Group)) -> Int {
   groups.0.holes * groups.0.seeds_each + groups.1.holes * groups.1.seeds_each
+}
+
+pub type Timing = now | later
+
+// The only sowing of a season, over the whole field. Unlike a plan, it fills no gaps.
+pub data SingleSowing { timing: Timing, holes: Holes, seeds: Size }
+  where seeds <= max_per_hole_in_any_sowing * holes
+
+pub fn SingleSowing.spread(self) -> Sowing { Sowing { holes: @holes, seeds: @seeds } }
+
+// Lists the sowings that may be suggested: a thicker one than any in the table, and then waiting.
+pub fn to_suggest(jar: Size, holes: Holes) -> List<SingleSowing> {
+  claim every sowing in result { sowing.holes == holes and sowing.seeds <= jar }
+  claim result.size == if jar > 3 * holes { 2 } else { 1 }
+  claim if jar > 3 * holes {
+    result[0].timing is :now and result[0].seeds == min(jar, 6 * holes)
+  }
+
+  claim result.last() is some(last) and last.timing is :later and last.seeds == min(jar, 3 * holes)
+
+  thick = SingleSowing { timing: :now, holes, seeds: min(jar, max_per_hole_if_thick * holes) }
+  waiting = SingleSowing { timing: :later, holes, seeds: min(jar, max_per_hole_if_waiting * holes) }
+  if jar > max_per_hole_at_first * holes { [thick, waiting] } else { [waiting] }
 }

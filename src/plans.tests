@@ -19,6 +19,18 @@ test "a jar that runs out is spread over the field" {
   expect splits(0, 10) == []
 }
 
+// Returns when each sowing that may be suggested for ten holes is made, and its seeds.
+fn suggested(jar: Size) -> List<(Timing, Int)> {
+  to_suggest(jar, 10).map(sowing => (sowing.timing, Int(sowing.seeds)))
+}
+
+test suggested {
+  7    => [(:later, 7)]
+  30   => [(:later, 30)]
+  31   => [(:now, 31), (:later, 30)]
+  1000 => [(:now, 60), (:later, 30)]
+}
+
 test "a sowing is spread evenly" {
   expect Sowing { holes: 10, seeds: 23 }.groups()
     == (Group { holes: 7, seeds_each: 2 }, Group { holes: 3, seeds_each: 3 })

@@ -1,6 +1,5 @@
 // Words the advice, for an adviser to read out or hand over.
 import unicode
-import ./advice
 import ./binomial { Chance }
 import ./comparison
 import ./instructions
@@ -11,6 +10,7 @@ import ./quality { Quality, SproutTest }
 import ./ranking
 import ./risk
 import ./situation { Situation }
+import ./suggestions { Suggestion }
 
 // The wording is for the three chances that are read aloud. The rest keep their percentages.
 pub fn report(situation: Situation, wording: Wording) -> Text {
@@ -69,7 +69,7 @@ fn advice_for(situation: Situation, wording: Wording) -> Text {
     instructed = instructions.text(all[best].plan, situation.jar)
     closing = verdict(all[best], all, situation.enough, wording)
       + risks(situation, all, best, wording)
-      + suggestions(situation, all[best])
+      + suggestion_lines(situation, all[best])
     result == table_text(all, best) + "\n\n" + instructed + "\n\n" + closing
   }
 
@@ -87,7 +87,7 @@ fn advice_for(situation: Situation, wording: Wording) -> Text {
   steps = instructions.text(rows[chosen].plan, situation.jar)
   ending = verdict(rows[chosen], rows, situation.enough, wording)
     + risks(situation, rows, chosen, wording)
-    + suggestions(situation, rows[chosen])
+    + suggestion_lines(situation, rows[chosen])
   [table_text(rows, chosen), steps, ending].join("\n\n")
 }
 
@@ -135,35 +135,38 @@ fn risks(situation: Situation, rows: [Row], chosen: Size, wording: Wording) -> T
 }
 
 // Returns the report's last lines, one for each sowing that does better than the chosen plan.
-fn suggestions(situation: Situation, chosen: Row) -> Text {
+fn suggestion_lines(situation: Situation, chosen: Row) -> Text {
   // Each is printed once, and nothing else is.
   claim result
-    == advice.better_sowings(situation, chosen.outlook).map(row => suggestion(row)).join("")
+    == suggestions.better_than(situation, chosen.outlook)
+      .map(found => suggestion_line(found))
+      .join("")
 
-  advice.better_sowings(situation, chosen.outlook).map(row => suggestion(row)).join("")
+  suggestions.better_than(situation, chosen.outlook).map(found => suggestion_line(found)).join("")
 }
 
 // The odds are worded as in the table, since they're for the adviser to weigh against it.
-fn suggestion(row: Row) -> Text {
-  claim if row.plan.held_back == 0 {
-    result.starts_with("\nSowing {row.plan.first.seeds.with_noun("seed")} now, ")
-  } else if row.plan.first.seeds == 0 {
-    result.starts_with("\nWaiting to sow {row.plan.held_back.with_noun("seed")} later, ")
+fn suggestion_line(suggestion: Suggestion) -> Text {
+  claim match suggestion.sowing.timing {
+    :now => result.starts_with("\nSowing {suggestion.sowing.seeds.with_noun("seed")} now, ")
+    :later =>
+      result.starts_with("\nWaiting to sow {suggestion.sowing.seeds.with_noun("seed")} later, ")
   }
 
+  spec shown = suggestion.outlook
   claim result.ends_with(
-    " odds of {row.outlook.odds.text()}, with {row.outlook.filled.text()} holes filled on average."
+    " odds of {shown.odds.text()}, with {shown.filled.text()} holes filled on average."
   )
 
-  seeds = row.plan.seeds_needed().with_noun("seed")
-  sowing = if row.plan.held_back == 0 {
-    "Sowing {seeds} now"
-  } else {
-    "Waiting to sow {seeds} later"
+  seeds = suggestion.sowing.seeds.with_noun("seed")
+  action = match suggestion.sowing.timing {
+    :now => "Sowing {seeds} now"
+    :later => "Waiting to sow {seeds} later"
   }
 
-  figures = "odds of {row.outlook.odds.text()}, with {row.outlook.filled.text()} holes filled"
-  "\n{sowing}, spread evenly, would do better: {figures} on average."
+  (odds, filled) = (suggestion.outlook.odds.text(), suggestion.outlook.filled.text())
+  figures = "odds of {odds}, with {filled} holes filled"
+  "\n{action}, spread evenly, would do better: {figures} on average."
 }
 
 fn table_text(rows: [Row], chosen: Size) -> Text {
