@@ -1,14 +1,13 @@
 // Words the advice, for an adviser to read out or hand over.
 import unicode
+import ./advice { Recommendation }
 import ./binomial { Chance }
-import ./comparison
 import ./instructions
 import ./outlook { Row }
 import ./percent { Percent, Wording }
 import ./plans { Plan }
 import ./quality { Quality, SproutTest }
 import ./ranking
-import ./risk
 import ./situation { Situation }
 import ./suggestions { Suggestion }
 
@@ -64,93 +63,80 @@ fn advice_for(situation: Situation, wording: Wording) -> Text {
   // The mark, the steps and the closing odds all belong to the plan that was chosen. The table and
   // the steps don't depend on the wording.
   claim if situation.jar > 0 and situation.survival > 0.0 {
-    all = comparison.compare(situation)
-    best = ranking.choose(all)
-    instructed = instructions.text(all[best].plan, situation.jar)
-    closing = verdict(all[best], all, situation.enough, wording)
-      + risks(situation, all, best, wording)
-      + suggestion_lines(situation, all[best])
-    result == table_text(all, best) + "\n\n" + instructed + "\n\n" + closing
+    advised = advice.recommend(situation)
+    table = table_text(advised.rows, advised.chosen)
+    steps = instructions.text(advised.rows[advised.chosen].plan, situation.jar)
+    closing = closing_lines(advised, situation.enough, wording).join("\n")
+    result == table + "\n\n" + steps + "\n\n" + closing
   }
 
-  if situation.jar == 0 { return "The jar is empty, so there's nothing to sow." }
-  if situation.survival == 0.0 {
-    if situation.late().can_help() {
-      return "No sprout from the first sowing would survive, so wait and sow later."
-    }
-
-    return "No sprout would survive, so keep the seed in the jar."
+  match advice.advise(situation) {
+    :follow(recommendation) => [
+      table_text(recommendation.rows, recommendation.chosen),
+      instructions.text(recommendation.chosen_row().plan, situation.jar),
+      closing_lines(recommendation, situation.enough, wording).join("\n"),
+    ].join("\n\n")
+    :nothing_to_sow => "The jar is empty, so there's nothing to sow."
+    :wait => "No sprout from the first sowing would survive, so wait and sow later."
+    :keep_the_seed => "No sprout would survive, so keep the seed in the jar."
   }
-
-  rows = comparison.compare(situation)
-  chosen = ranking.choose(rows)
-  steps = instructions.text(rows[chosen].plan, situation.jar)
-  ending = verdict(rows[chosen], rows, situation.enough, wording)
-    + risks(situation, rows, chosen, wording)
-    + suggestion_lines(situation, rows[chosen])
-  [table_text(rows, chosen), steps, ending].join("\n\n")
 }
 
-fn verdict(row: Row, rows: [Row], enough: Int, wording: Wording) -> Text {
-  claim result.starts_with(
-    "Odds of at least {enough.with_noun("filled hole")}: {row.outlook.odds.worded(wording)}."
-  )
+fn closing_lines(recommendation: Recommendation, enough: Int, wording: Wording) -> List<Text> {
+  // Each line is printed once, and nothing else is.
+  claim result
+    == verdict_lines(recommendation, enough, wording)
+      + risk_lines(recommendation, wording)
+      + recommendation.suggestions.map(suggestion => suggestion_line(suggestion))
 
-  odds = "Odds of at least {enough.with_noun("filled hole")}: {row.outlook.odds.worded(wording)}."
-  if row.outlook.odds is :impossible { return "{odds} The jar has fewer seeds than that." }
-  if not ranking.has_poor_odds(row.outlook) { return odds }
+  verdict_lines(recommendation, enough, wording)
+    + risk_lines(recommendation, wording)
+    + recommendation.suggestions.map(suggestion => suggestion_line(suggestion))
+}
+
+fn verdict_lines(recommendation: Recommendation, enough: Int, wording: Wording) -> List<Text> {
+  spec chance = recommendation.rows[recommendation.chosen].outlook.odds.worded(wording)
+  claim result.first() is some(line)
+    and line.starts_with("Odds of at least {enough.with_noun("filled hole")}: {chance}.")
+
+  chosen = recommendation.chosen_row().outlook
+  odds = "Odds of at least {enough.with_noun("filled hole")}: {chosen.odds.worded(wording)}."
+  if chosen.odds is :impossible { return ["{odds} The jar has fewer seeds than that."] }
+  if not ranking.has_poor_odds(chosen) { return [odds] }
 
   // A plan that shows the same average may fill slightly more.
-  unlikely = "{odds}\nNo plan here is likely to reach that"
-  if rows.count(other => other.outlook.filled == row.outlook.filled) > 1 {
-    "{unlikely}, and none fills noticeably more holes than this one."
+  unlikely = "No plan here is likely to reach that"
+  if recommendation.rows.count(row => row.outlook.filled == chosen.filled) > 1 {
+    [odds, "{unlikely}, and none fills noticeably more holes than this one."]
   } else {
-    "{unlikely}, so this is the one that fills the most holes."
+    [odds, "{unlikely}, so this is the one that fills the most holes."]
   }
 }
 
-// Returns the lines that follow the verdict if the chosen plan holds seed back.
-fn risks(situation: Situation, rows: [Row], chosen: Size, wording: Wording) -> Text {
-  require chosen < rows.size
-  claim result.is_empty() == (rows[chosen].plan.held_back == 0)
-  claim if rows[chosen].plan.held_back > 0 {
-    row = risk.with_gaps_unsown(rows, rows[chosen].plan)
-    chance = row.outlook.odds.worded(wording)
-    holes = row.outlook.filled.text()
-    lowest = risk.break_even(situation, rows, chosen)
-    result.starts_with("\nIf the gaps go unsown, the odds are {chance}, with {holes} ")
-      and result.ends_with(" at least {lowest}% of late sprouts survive.")
+fn risk_lines(recommendation: Recommendation, wording: Wording) -> List<Text> {
+  claim result.size == if recommendation.risk is none { 0 } else { 2 }
+  claim if recommendation.risk is some(found) {
+    chance = found.if_unsown.odds.worded(wording)
+    holes = found.if_unsown.filled.text()
+    result[0].starts_with("If the gaps go unsown, the odds are {chance}, with {holes} ")
+      and result[1].ends_with(" at least {found.break_even}% of late sprouts survive.")
   }
 
-  if rows[chosen].plan.held_back == 0 { return "" }
-
-  unsown = risk.with_gaps_unsown(rows, rows[chosen].plan)
-  (odds, filled) = (unsown.outlook.odds.worded(wording), unsown.outlook.filled.text())
-  percent = risk.break_even(situation, rows, chosen)
-  """
-
-    If the gaps go unsown, the odds are {odds}, with {filled} holes filled on average.
-    This plan beats holding nothing back as long as at least {percent}% of late sprouts survive.
-    """
-}
-
-// Returns the report's last lines, one for each sowing that does better than the chosen plan.
-fn suggestion_lines(situation: Situation, chosen: Row) -> Text {
-  // Each is printed once, and nothing else is.
-  claim result
-    == suggestions.better_than(situation, chosen.outlook)
-      .map(found => suggestion_line(found))
-      .join("")
-
-  suggestions.better_than(situation, chosen.outlook).map(found => suggestion_line(found)).join("")
+  risk = recommendation.risk else return []
+  (odds, filled) = (risk.if_unsown.odds.worded(wording), risk.if_unsown.filled.text())
+  percent = risk.break_even
+  [
+    "If the gaps go unsown, the odds are {odds}, with {filled} holes filled on average.",
+    "This plan beats holding nothing back as long as at least {percent}% of late sprouts survive.",
+  ]
 }
 
 // The odds are worded as in the table, since they're for the adviser to weigh against it.
 fn suggestion_line(suggestion: Suggestion) -> Text {
   claim match suggestion.sowing.timing {
-    :now => result.starts_with("\nSowing {suggestion.sowing.seeds.with_noun("seed")} now, ")
+    :now => result.starts_with("Sowing {suggestion.sowing.seeds.with_noun("seed")} now, ")
     :later =>
-      result.starts_with("\nWaiting to sow {suggestion.sowing.seeds.with_noun("seed")} later, ")
+      result.starts_with("Waiting to sow {suggestion.sowing.seeds.with_noun("seed")} later, ")
   }
 
   spec shown = suggestion.outlook
@@ -166,7 +152,7 @@ fn suggestion_line(suggestion: Suggestion) -> Text {
 
   (odds, filled) = (suggestion.outlook.odds.text(), suggestion.outlook.filled.text())
   figures = "odds of {odds}, with {filled} holes filled"
-  "\n{action}, spread evenly, would do better: {figures} on average."
+  "{action}, spread evenly, would do better: {figures} on average."
 }
 
 fn table_text(rows: [Row], chosen: Size) -> Text {

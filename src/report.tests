@@ -1,4 +1,5 @@
 import ./binomial
+import ./comparison
 import ./forecast
 import ./helpers { chances_of_filled, even_rates }
 import ./plans

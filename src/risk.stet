@@ -6,8 +6,27 @@ import ./situation { Situation }
 
 const full_survival = 100  // This is in percent.
 
+// `break_even` is a late survival, in whole percent.
+pub data Risk { if_unsown: Outlook, break_even: Int }
+
+// Returns none if the chosen plan holds nothing back.
+pub fn of_holding_back(situation: Situation, rows: [Row], chosen: Size) -> Risk? {
+  require chosen < rows.size
+  claim (result is none) == (rows[chosen].plan.held_back == 0)
+  claim if result is some(risk) {
+    risk.if_unsown == with_gaps_unsown(rows, rows[chosen].plan).outlook
+      and risk.break_even == break_even(situation, rows, chosen)
+  }
+
+  if rows[chosen].plan.held_back == 0 { return none }
+  Risk {
+    if_unsown: with_gaps_unsown(rows, rows[chosen].plan).outlook,
+    break_even: break_even(situation, rows, chosen),
+  }
+}
+
 // Returns the row that a plan comes to if its gaps go unsown.
-pub fn with_gaps_unsown(rows: [Row], plan: Plan) -> Row {
+fn with_gaps_unsown(rows: [Row], plan: Plan) -> Row {
   claim result.plan.first == plan.first and result.plan.held_back == 0
   claim any row in rows { row == result }
 
@@ -17,7 +36,7 @@ pub fn with_gaps_unsown(rows: [Row], plan: Plan) -> Row {
 
 // Returns the lowest whole percent of late survival at which the chosen plan, with its own limit,
 // would still be chosen over every row that holds nothing back.
-pub fn break_even(situation: Situation, rows: [Row], chosen: Size) -> Int {
+fn break_even(situation: Situation, rows: [Row], chosen: Size) -> Int {
   require chosen < rows.size and rows[chosen].plan.held_back > 0
   claim 1 <= result <= 100
   claim shows_ahead_of_holding_nothing(
