@@ -1,15 +1,24 @@
-// These tests run the real main on a simulated machine.
+// These tests run the real main on a simulated machine. So do those in command/, which has a file
+// for each subject, and uses the helpers here.
 import server/scenarios { CommandResult, run_command }
 
-const field = "--sprouted 17 --seeds 250 --holes 100"
+pub const field = "--sprouted 17 --seeds 250 --holes 100"
 
 fn with_tool(scene: fn()) { scenarios.run(main, autostart: false, scene) }
 
-fn refusal(message: Str) -> CommandResult {
+pub fn run(options: Str) -> CommandResult {
+  var result = CommandResult {}
+  scenarios.run(main, autostart: false, () => { result = run_command(options) })
+  result
+}
+
+pub fn success(report: Str) -> CommandResult { CommandResult { stdout: "{report}\n" } }
+
+pub fn refusal(message: Str) -> CommandResult {
   CommandResult { exit_code: 2, stderr: "seeds: {message} (see --help)\n" }
 }
 
-const usual_report = """
+pub const usual_report = """
   Test: 17 of 20 seeds sprouted.
   The chance that a seed from the jar sprouts is 81.8%.
   Nine times in ten, the jar's true rate is between 67.1% and 93.2%.
@@ -201,34 +210,6 @@ test "when the odds round to nothing, the limit is the one that fills the most h
   })
 }
 
-test "repeats the numbers that were entered, and plans for those" with scenarios {
-  with_tool(() => {
-    printed = run_command(
-      "--sprouted 1 --tested 1 --seeds 1001 --holes 1000 --survival 62.5% --enough 1"
-    ).stdout
-    expect printed.starts_with("""
-      Test: 1 of 1 seed sprouted.
-      The chance that a seed from the jar sprouts is 66.7%.
-      Nine times in ten, the jar's true rate is between 22.4% and 97.5%.
-
-      Field: 1,000 holes, where 62.5% of sprouts survive.
-      Jar: 1,001 seeds.
-      Enough: 1 filled hole.
-      """)
-    expect printed.ends_with("\nOdds of at least 1 filled hole: over 99.9%.\n")
-    expect run_command("{field} --survival -0%").stdout.contains(" where 0% of sprouts survive.")
-  })
-}
-
-test "a survival next to 0% or 100% isn't repeated as either" with scenarios {
-  with_tool(() => {
-    expect run_command("{field} --survival 1e-14").stdout
-      .contains(" where under 0.0000000001% of sprouts survive.")
-    expect run_command("{field} --survival 99.999999999999%").stdout
-      .contains(" where over 99.9999999999% of sprouts survive.")
-  })
-}
-
 test "a perfect test leaves room for doubt" with scenarios {
   with_tool(() => {
     printed = run_command("--sprouted 20 --seeds 21 --holes 21 --enough 21 --survival 100%").stdout
@@ -281,86 +262,6 @@ test "says so when there's nothing to plan" with scenarios {
       .ends_with("\n\nThe jar is empty, so there's nothing to sow.\n")
     expect run_command("{field} --survival 0%").stdout
       .ends_with("\n\nNo sprout would survive, so keep the seed in the jar.\n")
-  })
-}
-
-test "refuses a survival that isn't a chance" with scenarios {
-  with_tool(() => {
-    for survival in ["70", "35", "101%", "-1%", "1.01", "nan", "inf", "%", "70%%", "most"] {
-      expect run_command("{field} --survival {survival}")
-        == refusal("--survival must be from 0% to 100%, or from 0 to 1")
-      for option in ["--late-survival", "--late-chance"] {
-        expect run_command("{field} --survival 70% {option} {survival}")
-          == refusal("{option} must be from 0% to 100%, or from 0 to 1")
-      }
-    }
-  })
-}
-
-test "refuses counts that can't be right" with scenarios {
-  with_tool(() => {
-    for (options, message) in [
-      ("--sprouted 21 --seeds 9 --holes 5", "--sprouted is more than --tested"),
-      ("--sprouted 11 --tested 10 --seeds 9 --holes 5", "--sprouted is more than --tested"),
-      (
-        "--sprouted 9 --seeds 9 --holes 5 --enough 0",
-        "--enough must be at least 1, and not too large",
-      ),
-      ("--sprouted 0 --tested 0 --seeds 9 --holes 5", "--tested must be 1 to 1000"),
-      ("--sprouted 9 --seeds -1 --holes 5", "--seeds must be at least 0, and not too large"),
-      ("--sprouted 9 --seeds 9 --holes 0", "--holes must be 1 to 1000000"),
-      ("--sprouted 9 --seeds 9 --holes 5 --enough 6", "--enough is more than --holes"),
-      ("--sprouted 17 --seeds 50 --holes 20 --enough 21", "--enough is more than --holes"),
-      ("--sprouted 9 --seeds 9 --holes 5 --enough 2000000", "--enough is more than --holes"),
-      ("--sprouted 9 --seeds 9 --holes 99999999999999999999", "--holes must be 1 to 1000000"),
-      (
-        "--sprouted 9 --tested 99999999999999999999 --seeds 9 --holes 5",
-        "--tested must be 1 to 1000",
-      ),
-      ("--sprouted 9 --seeds 9 --holes ten", "--holes has to be an integer"),
-      ("--sprouted 9 --seeds 9", "--holes is needed"),
-    ] {
-      expect run_command("{options} --survival 70%") == refusal(message)
-    }
-  })
-}
-
-// The jar is empty, so that a field that's let through is answered at once.
-test "refuses more than a million holes, or a thousand seeds tested" with scenarios {
-  with_tool(() => {
-    expect run_command("--sprouted 17 --seeds 0 --holes 1000001 --survival 70%")
-      == refusal("--holes must be 1 to 1000000")
-    for tested in [1001, 10_000] {
-      expect run_command("--sprouted 900 --tested {tested} --seeds 30 --holes 10 --survival 75%")
-        == refusal("--tested must be 1 to 1000")
-    }
-  })
-}
-
-test "accepts the largest field and the largest test" with scenarios {
-  with_tool(() => {
-    expect run_command("--sprouted 1000 --tested 1000 --seeds 0 --holes 1000000 --survival 75%")
-      == CommandResult {
-        stdout: """
-          Test: 1,000 of 1,000 seeds sprouted.
-          The chance that a seed from the jar sprouts is 99.9%.
-          Nine times in ten, the jar's true rate is between 99.7% and over 99.9%.
-
-          Field: 1,000,000 holes, where 75% of sprouts survive.
-          Jar: 0 seeds.
-          Enough: 800,000 filled holes.
-
-          The jar is empty, so there's nothing to sow.
-
-          """,
-      }
-  })
-}
-
-test "a repeated option takes its last value" with scenarios {
-  with_tool(() => {
-    expect run_command("--holes 2000000 {field} --survival 10% --survival 70%")
-      == CommandResult { stdout: "{usual_report}\n" }
   })
 }
 
@@ -457,25 +358,6 @@ test "the advice to wait needs both late figures above 0, and some seed" with sc
 
     expect run_command("{field} --seeds 0 --survival 0% --late-survival 60%").stdout
       .ends_with("\n\nThe jar is empty, so there's nothing to sow.\n")
-  })
-}
-
-test "repeats the last of each late figure, even one that changes nothing" with scenarios {
-  with_tool(() => {
-    late = "--late-chance 5% --late-survival 5% --late-chance 1 --late-survival 0.7"
-    lines = "Late sprouts: 70% survive.\nChance that the gaps can be sown: 100%.\n"
-    expect run_command("{field} --survival 70% {late}")
-      == CommandResult { stdout: usual_report.replace("Jar: ", "{lines}Jar: ") + "\n" }
-  })
-}
-
-test "a late figure next to 0% or 100% isn't repeated as either" with scenarios {
-  with_tool(() => {
-    late = "--late-survival 1e-14 --late-chance 99.999999999999%"
-    expect run_command("{field} --survival 70% {late}").stdout.contains("""
-      Late sprouts: under 0.0000000001% survive.
-      Chance that the gaps can be sown: over 99.9999999999%.
-      """)
   })
 }
 
@@ -901,14 +783,6 @@ test "--plain works from a percentage that was itself rounded up" with scenarios
     entered = "--sprouted 75 --tested 115 --seeds 0 --holes 10 --survival 70%"
     expect run_command(entered).stdout.contains("a seed from the jar sprouts is 65.0%.")
     expect run_command("{entered} --plain").stdout.contains("the jar sprouts is about 7 in 10.")
-  })
-}
-
-test "--plain takes no value, and may be repeated" with scenarios {
-  with_tool(() => {
-    entered = "{field} --survival 70%"
-    expect run_command("{entered} --plain=yes") == refusal("--plain doesn't take a value")
-    expect run_command("--plain {entered} --plain") == run_command("{entered} --plain")
   })
 }
 
