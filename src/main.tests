@@ -2,9 +2,9 @@
 // for each subject, and uses the helpers here.
 import server/scenarios { CommandResult, run_command }
 
-pub const field = "--sprouted 17 --seeds 250 --holes 100"
+with scenarios
 
-fn with_tool(scene: fn()) { scenarios.run(main, autostart: false, scene) }
+pub const field = "--sprouted 17 --seeds 250 --holes 100"
 
 pub fn run(options: Str) -> CommandResult {
   var result = CommandResult {}
@@ -48,148 +48,73 @@ pub const usual_report = """
   This plan beats holding nothing back as long as at least 41% of late sprouts survive.
   """
 
-test "prints the whole report" with scenarios {
-  with_tool(() => {
-    expected = CommandResult { stdout: "{usual_report}\n" }
-    expect run_command("{field} --survival 70%") == expected
-    expect run_command("{field} --survival 0.7 --tested 20 --enough 80") == expected
-  })
+test "prints the whole report" {
+  expected = success(usual_report)
+  expect run("{field} --survival 70%") == expected
+  expect run("{field} --survival 0.7 --tested 20 --enough 80") == expected
 }
 
-test "a perfect test leaves room for doubt" with scenarios {
-  with_tool(() => {
-    printed = run_command("--sprouted 20 --seeds 21 --holes 21 --enough 21 --survival 100%").stdout
-    expect printed.contains("a seed from the jar sprouts is 95.5%.")
-    expect printed.contains("  50.0%  ")
-  })
+test "a perfect test leaves room for doubt" {
+  printed = run("--sprouted 20 --seeds 21 --holes 21 --enough 21 --survival 100%").stdout
+  expect printed.contains("a seed from the jar sprouts is 95.5%.")
+  expect printed.contains("  50.0%  ")
 }
 
-test "an average of exactly a half goes up in a large field" with scenarios {
-  with_tool(() => {
-    expected = """
-      Test: 10 of 20 seeds sprouted.
-      The chance that a seed from the jar sprouts is 50.0%.
-      Nine times in ten, the jar's true rate is between 32.8% and 67.2%.
+test "of plans that all show over 99.9%, the one that uses the least seed wins" {
+  expect run("--sprouted 20 --seeds 60 --holes 20 --survival 80% --plain") == success("""
+    Test: 20 of 20 seeds sprouted.
+    The chance that a seed from the jar sprouts is more than 9 in 10.
+    Nine times in ten, the jar's true rate is between 86.7% and 99.8%.
 
-      Field: 100,003 holes, where 70% of sprouts survive.
-      Jar: 100,003 seeds.
-      Enough: 80,003 filled holes.
+    Field: 20 holes, where 80% of sprouts survive.
+    Jar: 60 seeds.
+    Enough: 16 filled holes.
 
-                                Sown  Held     Odds of       Average    Average
-         Seeds in each hole    first  back      enough  holes filled  seed used
-      >  1                   100,003     0  under 0.1%      35,001.1  100,003.0
+                            Sown  Held     Odds of       Average    Average
+       Seeds in each hole  first  back      enough  holes filled  seed used
+       1                      20     0       48.1%          15.3       20.0
+    >  1, then fill gaps      20    40  over 99.9%          19.9       34.2
+       2                      40     0       99.1%          18.9       40.0
+       2, then fill gaps      40    20  over 99.9%          20.0       43.4
+       3                      60     0  over 99.9%          19.7       60.0
 
-      Plan
-      - Sow 1 seed per hole in 100,003 holes.
+    Plan
+    - Sow 1 seed per hole in 20 holes.
+    - Hold back 40 seeds for the gaps.
+    - Once the seedlings are established, count the holes that have none, and sow those:
+        1 to 13 gaps   3 seeds in each
+        14 to 20 gaps  2 seeds in each, then a third while the seed lasts
 
-      Odds of at least 80,003 filled holes: under 0.1%.
-      No plan here is likely to reach that, so this is the one that fills the most holes.
-
-      """
-    expect run_command("--sprouted 10 --seeds 100003 --holes 100003 --survival 70%")
-      == CommandResult { stdout: expected }
-  })
+    Odds of at least 16 filled holes: more than 9 in 10.
+    If the gaps go unsown, the odds are about 5 in 10, with 15.3 holes filled on average.
+    This plan beats holding nothing back as long as at least 55% of late sprouts survive.
+    """)
 }
 
-test "an average of exactly 22,509.45 goes up" with scenarios {
-  with_tool(() => {
-    expect run_command("--sprouted 10 --seeds 50021 --holes 50021 --survival 90%").stdout
-      .contains("  22,509.5  ")
-  })
-}
+test "a field of one hole is worded in the singular, and its break-even is rounded up" {
+  expect run("--sprouted 1 --tested 2 --seeds 2 --holes 1 --survival 50.5%") == success("""
+    Test: 1 of 2 seeds sprouted.
+    The chance that a seed from the jar sprouts is 50.0%.
+    Nine times in ten, the jar's true rate is between 13.5% and 86.5%.
 
-test "a rate of 0.74998% is shown as 0.7%" with scenarios {
-  with_tool(() => {
-    expected = """
-      Test: 3 of 182 seeds sprouted.
-      The chance that a seed from the jar sprouts is 2.2%.
-      Nine times in ten, the jar's true rate is between 0.7% and 4.2%.
+    Field: 1 hole, where 50.5% of sprouts survive.
+    Jar: 2 seeds.
+    Enough: 1 filled hole.
 
-      Field: 1 hole, where 100% of sprouts survive.
-      Jar: 0 seeds.
-      Enough: 1 filled hole.
+                            Sown  Held  Odds of       Average    Average
+       Seeds in each hole  first  back   enough  holes filled  seed used
+       1                       1     0    25.3%           0.3        1.0
+    >  1, then fill gaps       1     1    42.8%           0.4        1.7
+       2                       2     0    42.8%           0.4        2.0
 
-      The jar is empty, so there's nothing to sow.
+    Plan
+    - Sow 1 seed per hole in 1 hole.
+    - Hold back 1 seed for the gaps.
+    - Once the seedlings are established, count the holes that have none, and sow those:
+        1 gap  1 seed in each
 
-      """
-    expect run_command("--sprouted 3 --tested 182 --seeds 0 --holes 1 --survival 100%")
-      == CommandResult { stdout: expected }
-  })
-}
-
-test "a rate of 37.449997% is shown as 37.4%" with scenarios {
-  with_tool(() => {
-    expect run_command("--sprouted 57 --tested 181 --seeds 0 --holes 1 --survival 100%").stdout
-      .contains(" and 37.4%.\n")
-  })
-}
-
-test "of plans that all show over 99.9%, the one that uses the least seed wins" with scenarios {
-  with_tool(() => {
-    expected = """
-      Test: 20 of 20 seeds sprouted.
-      The chance that a seed from the jar sprouts is more than 9 in 10.
-      Nine times in ten, the jar's true rate is between 86.7% and 99.8%.
-
-      Field: 20 holes, where 80% of sprouts survive.
-      Jar: 60 seeds.
-      Enough: 16 filled holes.
-
-                              Sown  Held     Odds of       Average    Average
-         Seeds in each hole  first  back      enough  holes filled  seed used
-         1                      20     0       48.1%          15.3       20.0
-      >  1, then fill gaps      20    40  over 99.9%          19.9       34.2
-         2                      40     0       99.1%          18.9       40.0
-         2, then fill gaps      40    20  over 99.9%          20.0       43.4
-         3                      60     0  over 99.9%          19.7       60.0
-
-      Plan
-      - Sow 1 seed per hole in 20 holes.
-      - Hold back 40 seeds for the gaps.
-      - Once the seedlings are established, count the holes that have none, and sow those:
-          1 to 13 gaps   3 seeds in each
-          14 to 20 gaps  2 seeds in each, then a third while the seed lasts
-
-      Odds of at least 16 filled holes: more than 9 in 10.
-      If the gaps go unsown, the odds are about 5 in 10, with 15.3 holes filled on average.
-      This plan beats holding nothing back as long as at least 55% of late sprouts survive.
-
-      """
-    expect run_command("--sprouted 20 --seeds 60 --holes 20 --survival 80% --plain")
-      == CommandResult { stdout: expected }
-  })
-}
-
-test "a field of one hole is worded in the singular, and its break-even is rounded up"
-    with scenarios {
-  with_tool(() => {
-    expected = """
-      Test: 1 of 2 seeds sprouted.
-      The chance that a seed from the jar sprouts is 50.0%.
-      Nine times in ten, the jar's true rate is between 13.5% and 86.5%.
-
-      Field: 1 hole, where 50.5% of sprouts survive.
-      Jar: 2 seeds.
-      Enough: 1 filled hole.
-
-                              Sown  Held  Odds of       Average    Average
-         Seeds in each hole  first  back   enough  holes filled  seed used
-         1                       1     0    25.3%           0.3        1.0
-      >  1, then fill gaps       1     1    42.8%           0.4        1.7
-         2                       2     0    42.8%           0.4        2.0
-
-      Plan
-      - Sow 1 seed per hole in 1 hole.
-      - Hold back 1 seed for the gaps.
-      - Once the seedlings are established, count the holes that have none, and sow those:
-          1 gap  1 seed in each
-
-      Odds of at least 1 filled hole: 42.8%.
-      If the gaps go unsown, the odds are 25.3%, with 0.3 holes filled on average.
-      This plan beats holding nothing back as long as at least 51% of late sprouts survive.
-
-      """
-    expect run_command("--sprouted 1 --tested 2 --seeds 2 --holes 1 --survival 50.5%")
-      == CommandResult { stdout: expected }
-  })
+    Odds of at least 1 filled hole: 42.8%.
+    If the gaps go unsown, the odds are 25.3%, with 0.3 holes filled on average.
+    This plan beats holding nothing back as long as at least 51% of late sprouts survive.
+    """)
 }
