@@ -1,4 +1,5 @@
-import ./helpers { chances_of_filled, even_rates, is_close }
+import ./helpers { is_close }
+import ./hole_model
 import ./plans { Holes }
 import ./quality { SproutTest }
 
@@ -8,6 +9,12 @@ fn quality_after(sprouted: Size, tested: Size) -> Quality {
 
 // Returns a later sowing that's certain to happen.
 fn certain(survival: Chance) -> Late { Late { survival, chance: 1.0 } }
+
+fn expect_close(actual: Forecast, expected: Forecast) {
+  expect is_close(actual.chance_of_enough, expected.chance_of_enough)
+  expect is_close(actual.mean_filled, expected.mean_filled)
+  expect is_close(actual.mean_seeds_used, expected.mean_seeds_used)
+}
 
 // The model sows one seed at a time, and follows each thing that can happen to it. It has no
 // sprouting rate. Every seed, on the cloth or in the field, is evidence about the next one, by
@@ -191,41 +198,6 @@ test "lower late figures never give better odds, or change a plan that holds not
   }
 }
 
-// A second model reaches fields where the program starts to leave out what's negligible. It adds
-// one hole at a time, and averages over the rate by another rule, with no shortcuts.
-
-// Returns the same three numbers as `model`.
-fn model_by_holes(
-  plan: Plan,
-  cloth: SproutTest,
-  survival: F64,
-  late: Late,
-  enough: Int,
-) -> [F64; 3] {
-  holes = plan.first.holes
-  var totals = [0.0; 3], total_weight = 0.0
-  for (rate, share) in even_rates(plan.first.seeds + plan.held_back + cloth.tested + 1) {
-    weight = share * rate.powi(cloth.sprouted) * (1.0 - rate).powi(cloth.tested - cloth.sprouted)
-    total_weight += weight
-    for early, first_chance in chances_of_filled(plan.first.seeds, holes, 3, rate * survival) {
-      gaps = holes - early
-      for (seeds, happens) in [(Int(plan.held_back), late.chance), (0, 1.0 - late.chance)] {
-        if happens == 0.0 { continue }
-        growth = rate * late.survival
-        for later, later_chance in chances_of_filled(seeds, gaps, plan.gap_limit, growth) {
-          chance = weight * first_chance * happens * later_chance
-          if early + later >= enough { totals[0] += chance }
-          totals[1] += chance * F64(early + later)
-          totals[2] += chance * F64(plan.first.seeds + min(seeds, plan.gap_limit * gaps))
-        }
-      }
-    }
-  }
-
-  for edit total in totals { total /= total_weight }
-  totals
-}
-
 test "a field of 40 holes matches adding one hole at a time" {
   (sprouted, tested, survival, late, enough) = each(
     (1, 2, 1.0, certain(1.0), 20),
@@ -237,10 +209,21 @@ test "a field of 40 holes matches adding one hole at a time" {
 
   cloth = SproutTest { sprouted, tested }
   for plan in plans_with_every_limit(each(33, 57, 101, 175, 290), 40) {
-    expected = model_by_holes(plan, cloth, survival, late, enough)
-    actual = forecast(plan, Quality.after(cloth), survival, late, enough)
-    expect is_close(actual.chance_of_enough, expected[0])
-    expect is_close(actual.mean_filled, expected[1])
-    expect is_close(actual.mean_seeds_used, expected[2])
+    expect_close(
+      forecast(plan, Quality.after(cloth), survival, late, enough),
+      hole_model.of_plan(plan, cloth, survival, late, enough),
+    )
+  }
+}
+
+test "a single sowing matches adding one hole at a time, at the chances for its time" {
+  cloth = SproutTest { sprouted: 17, tested: 20 }
+  late = Late { survival: 0.9, chance: 0.8 }
+  for sowing in plans.to_suggest(each(33, 101, 175, 290), 40) {
+    (survival, happens) = if sowing.timing is :now { (0.4, 1.0) } else { (0.9, 0.8) }
+    expect_close(
+      forecast_single(sowing, Quality.after(cloth), survival: 0.4, late, enough: 30),
+      hole_model.of_one_sowing(sowing.seeds, holes: 40, cloth, survival, happens, enough: 30),
+    )
   }
 }

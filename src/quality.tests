@@ -1,4 +1,5 @@
-import ./helpers { chances_of_filled, is_close }
+import ./helpers { is_close }
+import ./hole_model { chances_of_filled }
 
 fn quality(sprouted: Size, tested: Tested) -> Quality {
   Quality.after(SproutTest { sprouted, tested })

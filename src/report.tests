@@ -1,7 +1,7 @@
 import ./binomial
 import ./comparison
 import ./forecast
-import ./helpers { chances_of_filled, even_rates }
+import ./hole_model
 import ./plans
 import ./situation { of_twenty }
 
@@ -306,6 +306,13 @@ fn read_merit_for_the_field(odds: Str, filled: Str) -> (Bool, F64, F64) {
   (not is_poor, if is_poor { read_average(filled) } else { 0.0 }, read_odds(odds))
 }
 
+// An average that's this little short of a half counts as one, as README.md says. The allowance is
+// more if an average could be over 500, which it can't in the fields that use this.
+const half_allowance = 5e-11
+
+// Returns an average as a report should print it, without the program's own rounding.
+fn as_printed(mean: F64) -> Text { (mean + half_allowance).to_fixed(1) }
+
 // Returns the cells for a plan's odds and averages, straight from its forecast.
 fn figures(plan: Plan, situation: Situation) -> List<Text> {
   quality = Quality.after(situation.cloth)
@@ -313,8 +320,8 @@ fn figures(plan: Plan, situation: Situation) -> List<Text> {
     forecast.forecast(plan, quality, situation.survival, situation.late(), situation.enough)
   [
     Percent.of_chance(expected.chance_of_enough).text(),
-    (expected.mean_filled + 5e-11).to_fixed(1),
-    (expected.mean_seeds_used + 5e-11).to_fixed(1),
+    as_printed(expected.mean_filled),
+    as_printed(expected.mean_seeds_used),
   ]
 }
 
@@ -379,25 +386,15 @@ test "what's said of the holes that a plan fills is true before they're rounded"
   }
 }
 
-// Returns the odds and the holes filled by one even sowing, adding one hole at a time. `happens` is
-// the chance that it's sown at all.
-fn figures_by_holes(situation: Situation, seeds: Int, survival: F64, happens: F64) -> (Text, Text) {
-  (sprouted, failed) = (situation.cloth.sprouted, situation.cloth.tested - situation.cloth.sprouted)
-  var odds = 0.0, mean = 0.0, total_weight = 0.0
-  for (rate, share) in even_rates(seeds + situation.cloth.tested + 1) {
-    weight = share * rate.powi(sprouted) * (1.0 - rate).powi(failed)
-    total_weight += weight
-    for filled, chance in chances_of_filled(seeds, situation.holes, 6, rate * survival) {
-      if filled >= situation.enough { odds += weight * chance }
-      mean += weight * chance * F64(filled)
-    }
-  }
-
-  scale = happens / total_weight
-  can_happen = seeds >= situation.enough and survival > 0.0 and happens > 0.0
+// Returns the odds and the holes filled by one even sowing, as the model has them. `happens` is the
+// chance that it's sown at all.
+fn modeled_figures(situation: Situation, seeds: Int, survival: F64, happens: F64) -> (Text, Text) {
+  (holes, enough) = (situation.holes, situation.enough)
+  expected = hole_model.of_one_sowing(seeds, holes, situation.cloth, survival, happens, enough)
+  can_happen = seeds >= enough and survival > 0.0 and happens > 0.0
   (
-    if can_happen { Percent.of_chance(scale * odds).text() } else { "0%" },
-    (scale * mean + 5e-11).to_fixed(1),
+    if can_happen { Percent.of_chance(expected.chance_of_enough).text() } else { "0%" },
+    as_printed(expected.mean_filled),
   )
 }
 
@@ -409,13 +406,13 @@ fn expect_the_better_sowings(situation: Situation) {
   var sowings = List<(Text, (Text, Text))>()
   if situation.jar > 3 * situation.holes {
     seeds = min(situation.jar, 6 * situation.holes)
-    now = figures_by_holes(situation, seeds, situation.survival, happens: 1.0)
+    now = modeled_figures(situation, seeds, situation.survival, happens: 1.0)
     sowings.push(("Sowing {seeds} seeds now", now))
   }
 
   kept = min(situation.jar, 3 * situation.holes)
   late_survival = situation.late_survival else situation.survival
-  later = figures_by_holes(situation, kept, late_survival, happens: situation.late_chance else 1.0)
+  later = modeled_figures(situation, kept, late_survival, happens: situation.late_chance else 1.0)
   sowings.push(("Waiting to sow {kept.with_noun("seed")} later", later))
 
   var expected = List<Text>()
