@@ -1,6 +1,6 @@
 import ./helpers { is_close }
 import ./hole_model
-import ./plans { Holes }
+import ./plans { Holes, plans_with_every_limit }
 import ./quality { SproutTest }
 
 fn quality_after(sprouted: Size, tested: Size) -> Quality {
@@ -67,10 +67,6 @@ fn model(take now: Season, survival: F64, late: Late, enough: Int) -> [F64; 3] {
   }
 
   total
-}
-
-fn plans_with_every_limit(jar: Size, holes: Holes) -> List<Plan> {
-  plans.for_the_table(jar, holes).flat_map(plan => plan.with_each_limit(jar))
 }
 
 fn expect_the_model(

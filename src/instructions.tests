@@ -1,3 +1,6 @@
+import ./plans { plans_with_every_limit }
+import ./reader { read_gap_range, read_gap_step, read_steps }
+
 // Returns the steps for the last plan that a jar allows in ten holes.
 fn heaviest(jar: Size) -> Text {
   plan = plans.for_the_table(jar, 10).last() else panic("the jar isn't empty")
@@ -44,4 +47,22 @@ test "seed that no gap could take is spare" {
 test "a single spare seed is mentioned" {
   expect heaviest(60).ends_with("1 to 10 gaps  3 seeds in each")
   expect heaviest(61).ends_with("3 seeds in each\n- That leaves at least 1 seed to spare.")
+}
+
+test "a line offers a further seed just when some number of its gaps would get one" {
+  holes = each(1..13)
+  for jar in 1..=9 * holes + 1 {
+    for plan in plans_with_every_limit(jar, holes) {
+      for line in read_steps(text(plan, jar)).gap_lines {
+        (fewest, most) = read_gap_range(line[0])
+        (outright, if_it_lasts) = read_gap_step(line[1])
+        var gets_one = false
+        for gaps in fewest..=most {
+          if plan.refill(gaps).seeds > outright * gaps { gets_one = true }
+        }
+
+        expect (if_it_lasts > outright) == gets_one
+      }
+    }
+  }
 }

@@ -1,3 +1,7 @@
+pub fn plans_with_every_limit(jar: Size, holes: Holes) -> List<Plan> {
+  for_the_table(jar, holes).flat_map(plan => plan.with_each_limit(jar))
+}
+
 // Returns the seeds that each plan sows first and holds back.
 fn splits(jar: Size, holes: Holes) -> List<(Int, Int)> {
   for_the_table(jar, holes).map(plan => (Int(plan.first.seeds), Int(plan.held_back)))
@@ -72,7 +76,7 @@ test "with a higher limit, the same seed goes deeper into a few gaps" {
 test "exactly one band has each number of gaps, and it agrees with the later sowing" {
   holes = each(1..9)
   jar = each(1..75)
-  for plan in for_the_table(jar, holes).flat_map(plan => plan.with_each_limit(jar)) {
+  for plan in plans_with_every_limit(jar, holes) {
     for gaps in 1..=holes {
       matching = plan.bands().filter(band => band.fewest_gaps <= gaps <= band.most_gaps)
       expect matching.map(band => band.seeds_each) == [plan.refill(gaps).groups().0.seeds_each]

@@ -174,6 +174,13 @@ pub fn read_average(average: Str) -> F64 {
   average.replace(",", "").to_float() else panic("this isn't a number")
 }
 
+// An average that's this little short of a half counts as one, as README.md says. The allowance is
+// more if an average could be over 500, which it can't in the fields that use this.
+const half_allowance = 5e-11
+
+// Returns an average as a report should print it, without the program's own rounding.
+pub fn as_printed(mean: F64) -> Text { (mean + half_allowance).to_fixed(1) }
+
 fn read_count(count: Str) -> Int {
   count.replace(",", "").to_int() else panic("this isn't a count")
 }

@@ -1,38 +1,16 @@
-import ./binomial
+// These tests go through a report from the top, and then take it as a whole. The checks that they
+// call come last. suggestions.tests has the lines about sowings that would do better.
 import ./comparison
 import ./forecast
-import ./hole_model
-import ./plans
 import ./reader {
-  Figures, PrintedReport, PrintedRow, is_suggestion, read_aloud, read_average, read_gap_range,
-  read_gap_step, read_odds, read_report, read_steps, read_suggestion,
+  Figures, PrintedReport, PrintedRow, as_printed, is_suggestion, read_aloud, read_average,
+  read_odds, read_report, read_suggestion,
 }
 import ./situation { of_twenty }
 
-// The field is small, to keep this quick. Everything else may be any size that the options allow.
-test "any situation gets a report, which never promises enough holes" (
-  cloth: SproutTest,
-  jar: Size,
-  extra_holes: u8,
-  spare_holes: u8,
-  survival: binomial.Chance,
-  late_survival: binomial.Chance?,
-  late_chance: binomial.Chance?,
-) {
-  holes = 1 + Int(extra_holes)
-  enough = max(holes - spare_holes, 1)
-  situation = Situation { cloth, jar, holes, survival, enough, late_survival, late_chance }
-  printed = report(situation, each(Wording.all))
-  expect not printed.contains("10 in 10")
+// The opening lines
 
-  // These lines give a chance that's an input, and no odds.
-  inputs = ["Field:", "Late sprouts:", "Chance that the gaps can be sown:", "This plan beats"]
-  for line in printed.lines().filter(line => not inputs.any(start => line.starts_with(start))) {
-    expect not line.contains("100%") and not line.contains("100.0%")
-  }
-}
-
-test "survival reads as none or all only if it is" (drawn: binomial.Chance) {
+test "survival reads as none or all only if it is" (drawn: Chance) {
   small = drawn * (0.1).powi(each(0, 6, 12, 18))
   survival = each(small, 1.0 - small)
   summary = field_summary(of_twenty(sprouted: 17, jar: 250, holes: 100, survival))
@@ -48,6 +26,8 @@ test "the range for the jar's rate has two different ends" (cloth: SproutTest) {
   (low, high) = (range else panic("the summary has a range")).trim_suffix(".").cut_text(" and ")
   expect high is some(odds) and read_odds(low) < read_odds(odds)
 }
+
+// The table
 
 fn plan_names(jar: Size) -> Text {
   plans.for_the_table(jar, 10).map(plan => plan_name(plan)).join("; ")
@@ -69,23 +49,144 @@ test "a plan's name gives its limit for a gap, unless that's three" {
   ]
 }
 
-test "a line offers a further seed just when some number of its gaps would get one" {
-  holes = each(1..13)
-  for jar in 1..=9 * holes + 1 {
-    for plan in plans.for_the_table(jar, holes).flat_map(plan => plan.with_each_limit(jar)) {
-      for line in read_steps(instructions.text(plan, jar)).gap_lines {
-        (fewest, most) = read_gap_range(line[0])
-        (outright, if_it_lasts) = read_gap_step(line[1])
-        var gets_one = false
-        for gaps in fewest..=most {
-          if plan.refill(gaps).seeds > outright * gaps { gets_one = true }
-        }
-
-        expect (if_it_lasts > outright) == gets_one
+test "each row has the figures of the limit in its name, and no other limit reads better" {
+  (holes, survival) = (each(1, 4, 20), each(0.01, 0.1, 0.5, 0.95))
+  for sprouted in [1, 12, 20] {
+    for jar in 1..=9 * holes + 1 by holes / 4 + 1 {
+      situation = of_twenty(sprouted, jar, holes, survival)
+      rows = read_report(report(situation, :percentage)).rows
+      listed = plans.for_the_table(jar, holes)
+      expect rows.size == listed.size
+      for index, plan in listed {
+        if plan.held_back > 0 { expect_the_best_limit(rows[index], plan, situation) }
       }
     }
   }
 }
+
+// The closing lines
+
+test "what's said of the holes that a plan fills is true before they're rounded" {
+  set_time_limit(120s)
+  (holes, survival) = (each(2, 6, 30), each(0.01, 0.05, 0.35))
+  for sprouted in 0..=5 {
+    for jar in 1..=6 * holes {
+      situation = of_twenty(sprouted, jar, holes, survival)
+      quality = Quality.after(situation.cloth)
+      rows = comparison.compare(situation)
+      filled = rows.map(row => {
+        forecast.forecast(
+          row.plan,
+          quality,
+          survival,
+          situation.late(),
+          situation.enough,
+        ).mean_filled
+      })
+
+      ours = filled[ranking.choose(rows)]
+      printed = report(situation, :percentage)
+      if printed.contains("fills the most holes") {
+        expect filled.all(theirs => theirs <= ours)
+      } else if printed.contains("No plan here is likely") {
+        expect filled.all(theirs => theirs < ours + 0.1)
+        expect filled.count(theirs => theirs > ours - 0.1) > 1
+      }
+    }
+  }
+}
+
+// The whole report
+
+// The field is small, to keep this quick. Everything else may be any size that the options allow.
+test "any situation gets a report, which never promises enough holes" (
+  cloth: SproutTest,
+  jar: Size,
+  extra_holes: u8,
+  spare_holes: u8,
+  survival: Chance,
+  late_survival: Chance?,
+  late_chance: Chance?,
+) {
+  holes = 1 + Int(extra_holes)
+  enough = max(holes - spare_holes, 1)
+  situation = Situation { cloth, jar, holes, survival, enough, late_survival, late_chance }
+  printed = report(situation, each(Wording.all))
+  expect not printed.contains("10 in 10")
+
+  // These lines give a chance that's an input, and no odds.
+  inputs = ["Field:", "Late sprouts:", "Chance that the gaps can be sown:", "This plan beats"]
+  for line in printed.lines().filter(line => not inputs.any(start => line.starts_with(start))) {
+    expect not line.contains("100%") and not line.contains("100.0%")
+  }
+}
+
+// The field and the jar are small, so that the odds are often far from both ends.
+test "a report in ten is the usual one, with just three chances converted" (
+  cloth: SproutTest,
+  jar: u8,
+  size: u8,
+  spare_holes: u8,
+  survival: Chance,
+  late_survival: Chance?,
+  late_chance: Chance?,
+) {
+  holes = 1 + Int(size) / 4
+  enough = holes - Int(spare_holes) % holes
+  situation = Situation { cloth, jar, holes, survival, enough, late_survival, late_chance }
+  usual = report(situation, :percentage)
+  expect report(situation, :in_ten) == usual.lines().map(line => read_aloud(line)).join("\n")
+}
+
+test "the steps and the closing odds are the marked row's, and use the whole jar" {
+  expect_a_plan_to_follow(of_twenty(sprouted: 10, jar: 350, holes: 100, survival: 0.6))
+  expect_a_plan_to_follow(of_twenty(sprouted: 10, jar: 101, holes: 100, survival: 0.5))
+  expect_a_plan_to_follow(of_twenty(sprouted: 19, jar: 401, holes: 100, survival: 0.9))
+  expect_a_plan_to_follow(of_twenty(sprouted: 10, jar: 3500, holes: 1200, survival: 0.6))
+}
+
+test "every jar for a small field gets a plan that can be followed" {
+  holes = each(1, 2, 5)
+  for jar in 1..=9 * holes + 2 {
+    for sprouted in [0, 10, 20] {
+      expect_a_plan_to_follow(of_twenty(sprouted, jar, holes, 0.9))
+    }
+  }
+}
+
+test "odds on both sides of 5.0% get a plan that can be followed" {
+  usual = of_twenty(sprouted: 13, jar: each(25, 30, 45), holes: 10, survival: each(0.2, 0.35))
+  for percent in 0..=100 by 5 {
+    expect_a_plan_to_follow(Situation { ..usual, late_chance: F64(percent) / 100.0 })
+  }
+}
+
+type Jar = Int where 1 <= it <= 3000  // The largest field here can take 2,304 seeds.
+
+test "any test and any survival get a plan that can be followed" (
+  cloth: SproutTest,
+  jar: Jar,
+  extra_holes: u8,
+  spare_holes: u8,
+  survival: Chance,
+  late_survival: Chance?,
+  late_chance: Chance?,
+) {
+  if survival == 0.0 { return }
+  holes = 1 + Int(extra_holes)
+  enough = max(holes - spare_holes, 1)
+  expect_a_plan_to_follow(Situation {
+    cloth,
+    jar,
+    holes,
+    survival,
+    enough,
+    late_survival,
+    late_chance,
+  })
+}
+
+// Checks
 
 fn expect_a_plan_to_follow(situation: Situation) {
   printed = read_report(report(situation, :percentage))
@@ -153,76 +254,6 @@ fn expect_steps_to_follow(printed: PrintedReport, situation: Situation) {
   }
 }
 
-test "the steps and the closing odds are the marked row's, and use the whole jar" {
-  expect_a_plan_to_follow(of_twenty(sprouted: 10, jar: 350, holes: 100, survival: 0.6))
-  expect_a_plan_to_follow(of_twenty(sprouted: 10, jar: 101, holes: 100, survival: 0.5))
-  expect_a_plan_to_follow(of_twenty(sprouted: 19, jar: 401, holes: 100, survival: 0.9))
-  expect_a_plan_to_follow(of_twenty(sprouted: 10, jar: 3500, holes: 1200, survival: 0.6))
-}
-
-test "every jar for a small field gets a plan that can be followed" {
-  holes = each(1, 2, 5)
-  for jar in 1..=9 * holes + 2 {
-    for sprouted in [0, 10, 20] {
-      expect_a_plan_to_follow(of_twenty(sprouted, jar, holes, 0.9))
-    }
-  }
-}
-
-test "odds on both sides of 5.0% get a plan that can be followed" {
-  usual = of_twenty(sprouted: 13, jar: each(25, 30, 45), holes: 10, survival: each(0.2, 0.35))
-  for percent in 0..=100 by 5 {
-    expect_a_plan_to_follow(Situation { ..usual, late_chance: F64(percent) / 100.0 })
-  }
-}
-
-type Jar = Int where 1 <= it <= 3000  // The largest field here can take 2,304 seeds.
-
-test "any test and any survival get a plan that can be followed" (
-  cloth: SproutTest,
-  jar: Jar,
-  extra_holes: u8,
-  spare_holes: u8,
-  survival: binomial.Chance,
-  late_survival: binomial.Chance?,
-  late_chance: binomial.Chance?,
-) {
-  if survival == 0.0 { return }
-  holes = 1 + Int(extra_holes)
-  enough = max(holes - spare_holes, 1)
-  expect_a_plan_to_follow(Situation {
-    cloth,
-    jar,
-    holes,
-    survival,
-    enough,
-    late_survival,
-    late_chance,
-  })
-}
-
-// An average that's this little short of a half counts as one, as README.md says. The allowance is
-// more if an average could be over 500, which it can't in the fields that use this.
-const half_allowance = 5e-11
-
-// Returns an average as a report should print it, without the program's own rounding.
-fn as_printed(mean: F64) -> Text { (mean + half_allowance).to_fixed(1) }
-
-test "each row has the figures of the limit in its name, and no other limit reads better" {
-  (holes, survival) = (each(1, 4, 20), each(0.01, 0.1, 0.5, 0.95))
-  for sprouted in [1, 12, 20] {
-    for jar in 1..=9 * holes + 1 by holes / 4 + 1 {
-      situation = of_twenty(sprouted, jar, holes, survival)
-      rows = read_report(report(situation, :percentage)).rows
-      listed = plans.for_the_table(jar, holes)
-      expect rows.size == listed.size
-      for index, plan in listed {
-        if plan.held_back > 0 { expect_the_best_limit(rows[index], plan, situation) }
-      }
-    }
-  }
-}
-
 fn expect_the_best_limit(row: PrintedRow, listed: Plan, situation: Situation) {
   for plan in listed.with_each_limit(situation.jar) {
     rival = with_figures_of(plan, row, situation)
@@ -250,125 +281,4 @@ fn with_figures_of(plan: Plan, row: PrintedRow, situation: Situation) -> Printed
     figures: Figures { odds, filled: as_printed(expected.mean_filled) },
     used: as_printed(expected.mean_seeds_used),
   }
-}
-
-test "what's said of the holes that a plan fills is true before they're rounded" {
-  set_time_limit(120s)
-  (holes, survival) = (each(2, 6, 30), each(0.01, 0.05, 0.35))
-  for sprouted in 0..=5 {
-    for jar in 1..=6 * holes {
-      situation = of_twenty(sprouted, jar, holes, survival)
-      quality = Quality.after(situation.cloth)
-      rows = comparison.compare(situation)
-      filled = rows.map(row => {
-        forecast.forecast(
-          row.plan,
-          quality,
-          survival,
-          situation.late(),
-          situation.enough,
-        ).mean_filled
-      })
-
-      ours = filled[ranking.choose(rows)]
-      printed = report(situation, :percentage)
-      if printed.contains("fills the most holes") {
-        expect filled.all(theirs => theirs <= ours)
-      } else if printed.contains("No plan here is likely") {
-        expect filled.all(theirs => theirs < ours + 0.1)
-        expect filled.count(theirs => theirs > ours - 0.1) > 1
-      }
-    }
-  }
-}
-
-// Returns the odds and the holes filled by one even sowing, as the model has them. `happens` is the
-// chance that it's sown at all.
-fn modeled_figures(situation: Situation, seeds: Int, survival: F64, happens: F64) -> Figures {
-  (holes, enough) = (situation.holes, situation.enough)
-  expected = hole_model.of_one_sowing(seeds, holes, situation.cloth, survival, happens, enough)
-  can_happen = seeds >= enough and survival > 0.0 and happens > 0.0
-  Figures {
-    odds: if can_happen { Percent.of_chance(expected.chance_of_enough).text() } else { "0%" },
-    filled: as_printed(expected.mean_filled),
-  }
-}
-
-fn expect_the_better_sowings(situation: Situation) {
-  printed = report(situation, :percentage)
-  to_beat = read_report(printed).marked_row().figures.merit()
-
-  var sowings = List<(Text, Figures)>()
-  if situation.jar > 3 * situation.holes {
-    seeds = min(situation.jar, 6 * situation.holes)
-    now = modeled_figures(situation, seeds, situation.survival, happens: 1.0)
-    sowings.push(("Sowing {seeds} seeds now", now))
-  }
-
-  kept = min(situation.jar, 3 * situation.holes)
-  late_survival = situation.late_survival else situation.survival
-  later = modeled_figures(situation, kept, late_survival, happens: situation.late_chance else 1.0)
-  sowings.push(("Waiting to sow {kept.with_noun("seed")} later", later))
-
-  var expected = List<Text>()
-  for (sowing, figures) in sowings {
-    if figures.merit() > to_beat {
-      outcome = "odds of {figures.odds}, with {figures.filled} holes filled on average"
-      expected.push("{sowing}, spread evenly, would do better: {outcome}.")
-    }
-  }
-
-  lines = printed.lines().map(line => "{line}")
-  expect lines.filter(line => is_suggestion(line)) == expected
-  expect lines.last_items(expected.size) == expected
-}
-
-test "in every small field, a sowing is suggested just when it does better" {
-  (holes, survival) = (each(1, 5), each(0.02, 0.3, 1.0))
-  for jar in 1..=7 * holes {
-    for sprouted in [3, 20] {
-      usual = of_twenty(sprouted, jar, holes, survival)
-      expect_the_better_sowings(usual)
-      expect_the_better_sowings(Situation { ..usual, late_chance: 0.0 })
-      expect_the_better_sowings(Situation { ..usual, late_survival: 0.9, late_chance: 0.7 })
-    }
-  }
-}
-
-// Every row has poor odds here. Sowing it all now fills more holes, and waiting passes 5.0%.
-test "if both sowings do better, the one for now comes first" {
-  usual = of_twenty(sprouted: 17, jar: 32, holes: 10, survival: 0.2)
-  situation = Situation { ..usual, enough: 10, late_survival: 0.9, late_chance: 0.065 }
-  expect report(situation, :percentage).lines().count(line => is_suggestion(line)) == 2
-  expect_the_better_sowings(situation)
-}
-
-type SmallJar = Int where 1 <= it <= 90
-
-test "with any chances, a sowing is suggested just when it does better" (
-  jar: SmallJar,
-  survival: binomial.Chance,
-  late_survival: binomial.Chance?,
-  late_chance: binomial.Chance?,
-) {
-  if survival == 0.0 { return }
-  usual = of_twenty(sprouted: each(6, 17), jar, holes: 12, survival)
-  expect_the_better_sowings(Situation { ..usual, late_survival, late_chance })
-}
-
-// The field and the jar are small, so that the odds are often far from both ends.
-test "a report in ten is the usual one, with just three chances converted" (
-  cloth: SproutTest,
-  jar: u8,
-  size: u8,
-  spare_holes: u8,
-  survival: binomial.Chance,
-  late_survival: binomial.Chance?,
-  late_chance: binomial.Chance?,
-) {
-  holes = 1 + Int(size) / 4
-  enough = holes - Int(spare_holes) % holes
-  situation = Situation { cloth, jar, holes, survival, enough, late_survival, late_chance }
-  usual = report(situation, :percentage)
-  expect report(situation, :in_ten) == usual.lines().map(line => read_aloud(line)).join("\n")
 }
