@@ -1,6 +1,6 @@
 import ./helpers { is_close }
 
-type Percent = Int where 0 <= it <= 100
+type WholePercent = Int where 0 <= it <= 100
 
 // Adds one try at a time, and leaves nothing out.
 fn model(needed: Int, kinds: [Tries]) -> F64 {
@@ -23,9 +23,9 @@ fn model(needed: Int, kinds: [Tries]) -> F64 {
 test "matches adding one try at a time" (
   needed: u8,
   first_count: u8,
-  first_percent: Percent,
+  first_percent: WholePercent,
   second_count: u8,
-  second_percent: Percent,
+  second_percent: WholePercent,
 ) {
   first = Tries { count: first_count, chance: F64(first_percent) / 100.0 }
   second = Tries { count: second_count, chance: F64(second_percent) / 100.0 }

@@ -1,11 +1,7 @@
 import ./helpers { is_close }
 import ./hole_model
 import ./plans { Holes, plans_with_every_limit }
-import ./quality { SproutTest }
-
-fn quality_after(sprouted: Size, tested: Size) -> Quality {
-  Quality.after(SproutTest { sprouted, tested })
-}
+import ./quality { SproutTest, quality_after }
 
 // Returns a later sowing that's certain to happen.
 fn certain(survival: Chance) -> Late { Late { survival, chance: 1.0 } }
@@ -114,7 +110,7 @@ test "any test and any survival match following each seed" (
 // These came from expanding each plan's polynomial in exact fractions, outside this program.
 test "a field of 100 holes matches exact fractions" {
   forecasts = plans.for_the_table(250, 100)
-    .map(plan => forecast(plan, quality_after(17, 20), 0.7, certain(0.7), 80))
+    .map(plan => forecast(plan, quality_after(17, tested: 20), 0.7, certain(0.7), 80))
   chances = [
     0.00017357823805, 0.99538159412418, 0.66281691015621, 0.9938796829405, 0.89898655763436,
   ]
@@ -130,7 +126,7 @@ test "three seedlings in one hole don't make up for an empty one" {
   // One hole gets three seeds, and so does the other. Seed this good nearly always gives six
   // seedlings.
   three_each = plans.for_the_table(6, 2)[4]
-  actual = forecast(three_each, quality_after(1000, 1000), 1.0, certain(1.0), 3)
+  actual = forecast(three_each, quality_after(1000, tested: 1000), 1.0, certain(1.0), 3)
   all_three_fail = (1.0 / 1002.0) * (2.0 / 1003.0) * (3.0 / 1004.0)
   expect is_close(actual.mean_filled, 2.0 * (1.0 - all_three_fail))
   expect actual.chance_of_enough == 0.0
@@ -140,7 +136,7 @@ test "three seedlings in one hole don't make up for an empty one" {
 test "after a perfect test, all the holes share the doubt" {
   holes = each(1, 21, 100, 5000)
   one_each = plans.for_the_table(holes, holes)[0]
-  actual = forecast(one_each, quality_after(20, 20), 1.0, certain(1.0), holes)
+  actual = forecast(one_each, quality_after(20, tested: 20), 1.0, certain(1.0), holes)
   expect is_close(actual.chance_of_enough, 21.0 / F64(21 + holes))
 }
 
@@ -152,7 +148,7 @@ test "filling the gaps of a large field matches a closed formula" {
   for hole in 1..=holes { all_filled *= F64(2 * hole) / F64(2 * hole + 1) }
 
   one_then_three = plans.for_the_table(4 * holes, holes)[1]
-  actual = forecast(one_then_three, quality_after(0, 1), 1.0, certain(1.0), holes)
+  actual = forecast(one_then_three, quality_after(0, tested: 1), 1.0, certain(1.0), holes)
   expect is_close(actual.chance_of_enough, all_filled)
   expect is_close(actual.mean_filled, F64(holes) * 2.0 / 3.0)
   expect is_close(actual.mean_seeds_used, F64(holes) * 3.0)
@@ -163,7 +159,7 @@ test "filling the gaps of a large field matches a closed formula" {
 test "three seeds and then six in a large field match a closed formula" {
   holes = each(1, 30, 2000)
   three_then_six = plans.for_the_table(9 * holes, holes)[5].with_each_limit(9 * holes)[3]
-  actual = forecast(three_then_six, quality_after(0, 1), 1.0, certain(1.0), holes)
+  actual = forecast(three_then_six, quality_after(0, tested: 1), 1.0, certain(1.0), holes)
   var all_filled = 1.0
   for hole in 1..=holes { all_filled *= F64(9 * hole) / F64(9 * hole + 2) }
 

@@ -1,10 +1,6 @@
 import ./binomial { Tries }
 import ./helpers { is_close }
-import ./quality { SproutTest }
-
-fn quality_after(sprouted: Size, failed: Size) -> Quality {
-  Quality.after(SproutTest { sprouted, tested: sprouted + failed })
-}
+import ./quality { SproutTest, quality_after }
 
 // By Laplace's rule of succession, each seed that sprouts counts as one more in the test.
 fn chance_that_all_sprout(sprouted: Size, failed: Size, seeds: Int) -> F64 {
@@ -17,7 +13,8 @@ fn chance_that_all_sprout(sprouted: Size, failed: Size, seeds: Int) -> F64 {
 }
 
 fn average_power(sprouted: Size, failed: Size, seeds: Int) -> F64 {
-  nodes(quality_after(sprouted, failed), seeds).sum(node => node.weight * node.rate.pow(F64(seeds)))
+  quality = quality_after(sprouted, tested: sprouted + failed)
+  nodes(quality, seeds).sum(node => node.weight * node.rate.pow(F64(seeds)))
 }
 
 test "the chance that every seed sprouts is exact" (sprouted: u8, failed: u8, seeds: u8) {
@@ -43,7 +40,7 @@ test "it's exact for tests of any size" {
 // hardest shape for a few nodes to follow.
 test "a large field needs far fewer nodes than its degree" {
   seeds = 10_000
-  rule = nodes(quality_after(1, 0), seeds)
+  rule = nodes(quality_after(1, tested: 1), seeds)
   expect rule.size < 600
 
   // After one seed of one has sprouted, the chance of k sprouts is in proportion to k + 1.
