@@ -1,13 +1,23 @@
 # Seeds for Each Hole
 
-Turns a small sprouting test into odds for a planted field, and divides a jar of saved seed between
-the first sowing and filling gaps. It compares one, two and three seeds per hole, each with and
-without holding seed back, and prints the best of those as a plan. A gap gets up to three seeds, or
-up to four, five or six where that does better. Such a row reads like "2, then up to 5 per gap".
+This program helps a farming household make the most of one jar of saved seed. The household sprouts
+a few of the seeds on a damp cloth. An adviser then enters that result in a terminal, along with the
+seeds left, the number of planting holes and the chance that a sprout survives outdoors. The program
+prints a plan for sowing the field, and the odds that enough holes will be filled.
+
+A hole is *filled* if at least one seedling survives in it. A hole that the first sowing leaves
+empty is a *gap*. The household can sow one, two or three seeds per hole, and can also hold seed
+back to sow in the gaps later. The program compares those plans in a table, with one *row* for each.
+
+A plan that fills gaps has a *limit*, which is the most seeds that it puts in one gap. That's three
+in a row such as "2, then fill gaps". It's four, five or six where that does better, and the row
+then reads like "2, then up to 5 per gap".
 
 ## Running it
-Build it with `stet build -o tmp/seeds`. Then, for a test in which 17 of 20 seeds sprouted:
+Build the program, and then run it. In this example, 17 of 20 seeds sprouted, 250 are left for 100
+holes, and 70% of sprouts survive.
 
+    stet build -o tmp/seeds
     tmp/seeds --sprouted 17 --seeds 250 --holes 100 --survival 70%
 
 ```text
@@ -40,6 +50,8 @@ If the gaps go unsown, the odds are under 0.1%, with 57.3 holes filled on averag
 This plan beats holding nothing back as long as at least 41% of late sprouts survive.
 ```
 
+The row marked `>` is the chosen plan, and the steps below the table say how to follow it.
+
 | Option | What it is |
 |-|-|
 | `--sprouted N` | how many seeds sprouted in the test |
@@ -60,53 +72,65 @@ slowest million that was found took over 7 minutes, in 6 MB of memory. One core 
 times as long.
 
 ## How a plan is chosen
-Figures are compared as they're shown, to one decimal place, with a half rounded up. Odds below 5.0%
-are *poor*.
+Figures are compared as they're shown, to one decimal place. Odds below 5.0% are *poor*.
 - If any plan has odds of 5.0% or more, the best odds win. A tie goes to the least seed used, and
   then to the plan that's listed first.
 - Between plans with poor odds, the most holes filled wins, then the better odds, then the least
   seed, and then the first listed. So a row can show better odds than the chosen one, but only if
   both are poor.
 
-The same rule picks each row's limit for a gap, where a tie goes to the smallest, and the break-even
-below.
+The same rule picks each row's limit for a gap, and there a full tie goes to the smallest limit.
 
 ## If the later sowing may do worse
-Late seedlings are shaded, and the rains may end first. With `--late-survival 35%`, the row that
-was chosen above falls to 83.0%, even with up to 4 per gap, and "2, then fill gaps" wins, at 95.7%.
-`--late-chance` is one event for the whole field: either the gaps are all sown, or the held seed
-stays in the jar and doesn't count as used. Every row's odds and averages allow for both. If either
-is 0, no row fills gaps.
+Late seedlings are shaded, and the rains may end first. Two options allow for that, and every row's
+odds and averages take account of both. If either is 0, no row fills gaps.
+- `--late-survival` is the survival of sprouts in the gaps. At 35%, the row that was chosen above
+  falls to 83.0%, even with up to 4 per gap, and "2, then fill gaps" wins, at 95.7%.
+- `--late-chance` is one event for the whole field: either the gaps are all sown, or the held seed
+  stays in the jar and doesn't count as used.
 
-Those two figures are often guesses, so a plan that holds seed back always says what that risks:
-its figures if the gaps go unsown, and its break-even. That's the lowest whole percent of late
-survival at which it would still be chosen over every row that holds nothing back, with its own
-limit for a gap and the same late chance. It's from 1% to 100%, and being a whole percent, it can be
-just above a late survival such as 20.5% at which the plan already wins. At that percent, another
-plan that fills gaps may be better still.
+These two *late figures* are often guesses. So if the chosen plan holds seed back, two more lines
+say what that risks, as at the end of the example:
+- The first gives the plan's figures if the gaps go unsown. They're those of the row with the same
+  first sowing and nothing held back.
+- The second gives the *break-even*. That's the lowest whole percent of late survival, from 1% to
+  100%, at which the plan would still be chosen over every row that holds nothing back. The plan
+  keeps its limit for a gap, and the late chance stays as given.
+
+At the break-even, another plan that fills gaps may be better still. And since it's a whole percent,
+it can be just above a late survival such as 20.5% at which the plan already wins.
 
 ## Sowings that would do better
-The report's last lines mention any sowing below that beats the chosen plan on odds and holes alone,
-by the rule above. Using less seed doesn't count, and a tie gives no line. So from 5.0% up, it takes
-better odds. These two are from different fields, but a report may have both, in this order:
+Two more sowings are tried, which get no row. The first is tried if the jar has more than three
+seeds per hole. It sows the whole jar now, up to six per hole. This command's report ends with it:
+
+    tmp/seeds --sprouted 17 --seeds 1000 --holes 100 --survival 40% --late-chance 0%
 
 ```text
 Sowing 600 seeds now, spread evenly, would do better: odds of 98.3%, with 90.4 holes filled on average.
+```
+
+The second is to wait, and then sow the whole jar, up to three per hole, at the late survival. Both
+of its figures allow for the late chance, since without the later sowing no hole is filled.
+
+    tmp/seeds --sprouted 17 --seeds 100 --holes 100 --enough 60 --survival 10% --late-survival 90%
+
+```text
 Waiting to sow 100 seeds later, spread evenly, would do better: odds of 93.9%, with 73.6 holes filled on average.
 ```
 
-- **Sowing** is tried if the jar has more than three seeds per hole. The whole jar goes into the
-  first sowing, up to six per hole, with nothing held back.
-- **Waiting** sows nothing now, and then the whole jar, up to three per hole, at the late survival.
-  Both figures allow for the late chance: without the later sowing, no hole is filled.
+Each is mentioned only if it beats the chosen plan on odds and holes alone, by the rule above. Using
+less seed doesn't count, and neither does a tie. If both do better, they end the report in this
+order. A report with no plan has neither.
 
-These lines are for the adviser to weigh. They add no row, change neither the plan nor the
-break-even, and keep their percentages with `--plain`. Seed that they would use may still be called
-spare. A report with no plan has none.
+These lines are for the adviser to weigh. They change neither the plan nor the break-even, so seed
+that they would use may still be called spare.
 
 ## Reading it aloud
 With `--plain`, three chances are given as so many in ten: that a seed sprouts, the odds of enough,
-and the odds if the gaps go unsown. For the first field, with `--late-survival 35%`, they read:
+and the odds if the gaps go unsown. This command's report has these three lines:
+
+    tmp/seeds --sprouted 17 --seeds 250 --holes 100 --survival 70% --late-survival 35% --plain
 
 ```text
 The chance that a seed from the jar sprouts is about 8 in 10.
@@ -126,9 +150,8 @@ the table. A chance of 64.96% is shown as 65.0%, and so it's "about 7 in 10".
 | 85.0% to 94.9% | about 9 in 10 |
 | 95.0% to "over 99.9%" | more than 9 in 10 |
 
-Nothing reads as 10 in 10 or 0 in 10, which would sound certain. The rest of the report is the same,
-and keeps its percentages: the range for the jar's true rate, the figures that were entered, the
-table and the break-even. A report with no plan still gives the chance that a seed sprouts in ten.
+Nothing reads as 10 in 10 or 0 in 10, which would sound certain. The rest of the report keeps its
+percentages. A report with no plan still gives the chance that a seed sprouts in ten.
 
 ## What the odds mean
 The jar has one sprouting rate, which the test only hints at. The odds are worked out for the whole
@@ -148,77 +171,43 @@ one counts as a half:
 
 ## What's proved, and what's tested
 The proofs cover how the seed is divided and how a plan is chosen. **That the odds and averages are
-right is only tested**, so the rules below take them as the program works them out. They're compared
-as they're shown, to one decimal place.
+right is only tested**, so the rules below take them as the program shows them.
 
-Proved for every input that gets an answer:
-- **The jar.** No plan uses more seed than the jar holds, counting the later sowing, however many
-  gaps there are. The printed steps account for each hole just once, and for each seed just once, as
-  sown, held back or spare. The odds of filling gaps count on just the seed that was held back, up
-  to the plan's limit in each gap.
-- **The gaps.** Each possible number of gaps is in just one range of the list. There's always enough
-  held seed for what a range asks, apart from what it offers "while the seed lasts". It makes that
-  offer just when some number of gaps in the range would leave seed for it, within the limit.
-- **A hole counts once.** In a plan's last or only sowing, each hole counts toward enough just once:
-  as already filled, or with the chance that at least one of its seeds grows. That the earlier of
-  two sowings fills holes by that same chance is only tested.
-- **A perfect test isn't proof.** Every plan's odds start from the test with one more failed seed
-  and one more sprouted seed. They're never given as 100% or 10 in 10. They're 0% just when the jar
-  has fewer seeds than enough, or no sprout survives.
-- **The choice.** The table has one, two and three per hole, as far as the jar goes. It also has
-  filling gaps after each if seed is left, unless the late survival or the late chance is 0. No row
-  with odds of 5.0% or more has better odds than the chosen one. If all odds are poor, no row fills
-  more holes, and none that fills as many has better odds. A tie goes to the least seed used, and
-  then to the first row.
-- **The limit for a gap.** A row that fills gaps has the best limit from three to six, by the same
-  rule, and a tie goes to the smallest. Its figures, the limit in its name and its list of gaps all
-  belong to that limit.
-- **The late figures.** Every row is worked out from the late survival and the late chance that were
-  read, or their defaults. The first sowing has `--survival`, and the later one the late survival.
-  For any one sprouting rate, the late figures don't change a row that holds nothing back.
-- **What holding back risks.** The two lines about it are there just when the chosen plan holds seed
-  back. The first has the figures of the row with the same first sowing and nothing held back. At
-  the break-even, the plan beats every row that holds nothing back. If that's 2% or more, at one
-  percent less it doesn't. That it wins at every higher percent, and at no lower one, is only
-  tested.
-- **Sowings that would do better.** Each of the two gets a line just when it beats the chosen plan
-  on odds and holes alone, except that waiting isn't tried if a late figure is 0. The line has that
-  sowing's own seed and figures, and the jar holds that much seed.
-- **The report.** Unless the options are refused, the command prints the advice for the numbers that
-  were read. If it has a plan, just one row is marked `>`, and that row, the steps and the closing
-  odds all belong to the chosen plan.
-- **So many in ten.** The odds of enough, and the odds if the gaps go unsown, are given in ten just
-  when `--plain` was read. They have the words listed under "Reading it aloud", and better odds
-  never read as worse. The table, the chosen plan and its steps are the same either way.
+These rules are proved for every input that gets an answer:
+- No plan or suggested sowing uses more seed than the jar holds, however many gaps there are.
+- The steps account for each seed and each hole just once. Each number of gaps is in just one of
+  their ranges, and the held seed covers what that range asks, apart from "while the seed lasts".
+- In the last or only sowing, a hole counts toward enough just once, however many seedlings it has.
+- The odds allow for one more failed seed than the test had, and never read as 100% or 10 in 10.
+- The marked row is the best by the rule above, and the steps and the closing odds are its own. No
+  row would be better with another limit for a gap.
+- At the break-even, the plan beats every row that holds nothing back. If that's 2% or more, at one
+  percent less it doesn't.
+- A suggested sowing gets a line just when it does better, except that waiting isn't tried if a late
+  figure is 0.
+- With `--plain`, the odds have the words in the list above, and the table and the steps are the
+  same as without it.
 
-Only tested:
-- The odds and averages themselves, including that all holes share one seed quality, that a perfect
-  test leaves doubt in them, and how the late chance is counted. They're compared, to about 11
-  digits, with a model that follows each seed in up to 4 holes, a second model for 40 holes, exact
-  fractions for 100, and closed formulas for up to 5,000. Both models cover the late figures.
-- That a lower late survival or late chance never gives a plan better odds, and never changes the
-  final figures of a row that holds nothing back.
-- That waiting never does better if a late figure is 0, and that its line follows the other. Both
-  lines are compared with a model for up to 12 holes, and with closed formulas for 100,000.
-- That a row with poor odds would have none better with another limit for a gap.
-- That a figure of exactly a half is rounded up, so that equal plans tie. test/halves.sh tries
-  fields of up to a million holes.
-- Reading the options.
-- The report's opening lines: the numbers that it repeats, the range for the jar's true rate, and
-  the chance that a seed sprouts, including after a perfect test and with `--plain`.
-  slow/ranges.stet checks the range after every allowed test. Run that by hand, as
-  `stet build slow/ranges.stet -o tmp/ranges && tmp/ranges`.
-- Putting the rest into print: the digits of each percentage and average, the layout of the table,
-  which words stand beside each range of gaps, the order of the steps and the rest of the wording.
-  One test reads reports as a household would, and follows them for every number of gaps.
-- That `--plain` leaves the rest of the opening and closing lines alone.
-- What the report says when the odds are poor, or when it has no plan, such as to sow later.
-- That the command ends with an answer. test/large.sh runs a field of 100,000 holes in full, and
-  slow/million.sh one of a million. Run that by hand, as `PROGRAM=tmp/seeds slow/million.sh`.
+The rest is only tested, and it includes:
+- The odds and averages. They're compared, to about 11 digits, with two slow models for up to 40
+  holes, with exact fractions for 100 and with closed formulas for up to 5,000.
+- That lower late figures never give better odds, and that a plan wins at every percent above its
+  break-even and at none below.
+- That a figure of exactly a half is rounded up, in fields of up to a million holes.
+- Reading the options, the report's opening lines, its digits and layout, and what it says when the
+  odds are poor or there's no plan.
+- That the command ends with an answer. It checks on every run that a chance is from 0% to 100%, and
+  that a plan which holds seed back has a break-even and a row to fall back on. If one of those
+  failed, it would stop without printing a report.
 
-Checked on every run:
-- The options are in range, or the command exits with 2.
-- A chance that's about to be shown rounds to between 0% and 100%. If it didn't, the command would
-  stop without printing a report, as it would at an overflow.
-- A plan that holds seed back has a break-even of 100% or less, and a row with the same first sowing
-  that holds nothing back. If it didn't, the command would stop in the same way.
+## Working on it
+Run `stet prove --thorough`, and then `stet test --thorough --scripts`. Two more checks take
+minutes, so they're run by hand. They try a million holes, and the range after every allowed test.
+
+    PROGRAM=tmp/seeds slow/million.sh
+    stet build slow/ranges.stet -o tmp/ranges && tmp/ranges
+
+In src/, main.stet reads the options, advice.stet works out the advice, and report.stet words it.
+Start from those, since the other modules each open with a line on what they're for. A module's
+tests are beside it, and src/command/ has the tests of the whole command, by subject. NOTES.md has
+the rules that must always hold.
